@@ -2,6 +2,40 @@
 Numbers are little-endian, and everything starts at a multiple of four bytes, so an image can be used
 where it lies in flash or memory. An image is smaller than 4 GiB.
 
+An image is a header, a type table, and then objects, end to end. It's one of three kinds:
+- A **whole** image stands alone. These are what gets factored.
+- A **base** holds the types and the objects that editions share. Its root is null, and none of its
+  objects is marked.
+- An **edition** holds the rest of one whole image. Its own type table is empty.
+
+## The header
+| At | Bytes | Holds |
+|-|-|-|
+| 0 | 4 | `OBME` |
+| 4 | 4 | the CRC-32 (as in zip) of everything after it |
+| 8 | 2 | the format's version, 1 |
+| 10 | 2 | the kind: 0 for whole, 1 for a base, 2 for an edition |
+| 12 | 4 | the image's size |
+| 16 | 4 | the root: a link to an object of any type |
+| 20 | 4 | in an edition, its base's CRC-32, and otherwise 0 |
+| 24 | 4 | where the type table ends and the objects start |
+
+## Objects
+| Bytes | Holds |
+|-|-|
+| 4 | bit 0: writable; bit 1: identity-sensitive; bits 2 to 11: the type; bits 12 to 31: how many links |
+| 4 | the size of the data |
+| 4 for each link | the links, one for each of the type's slots |
+| the rest | the data, padded with zeros to a multiple of four |
+
+## Links
+A link is 0, for null, or the offset of an object from the start of its image, plus 1 if that image
+is the base. The bit means the same wherever the link is stored, so it's set in all of the base's own
+links and in none of a whole image's. A reader needs no table and no fix-ups:
+
+    const uint8_t *images[2] = { edition, base };
+    const uint8_t *object = link ? images[link & 1] + (link & ~1u) : NULL;
+
 ## Types
 The type table is a 32-bit count, of at most 1,024, and then each type. Types are numbered from 0.
 
