@@ -48,3 +48,23 @@ The type table is a 32-bit count, of at most 1,024, and then each type. Types ar
 | the rest | the name, padded with zeros to a multiple of four |
 
 A name is made of ASCII letters, digits and `_`, and no two types have the same one.
+
+## The text form
+`build` reads this form. Each line is one of these, in any order:
+
+    # A comment has a line to itself.
+    type text
+    type item text *
+    type menu text item...
+    root main
+    main = menu title jog
+    title = text "Main\x00"
+    jog = item title -
+    writable identity last_used = item - jog "\x01"
+
+- `type NAME SLOT…` declares a type. A slot is a type's name, or `*` for any type, and `...` after
+  the last one makes a list. Types are numbered in the order of their lines.
+- `root NAME` names the root. There's exactly one such line.
+- `[writable] [identity] NAME = TYPE LINK… ["DATA"]` is an object. Its name isn't stored.
+- A link or the root is an object's name, or `-` for null.
+- Data is taken byte for byte, apart from `\\`, `\"`, `\n`, `\t` and `\xHH`.
