@@ -50,7 +50,7 @@ The type table is a 32-bit count, of at most 1,024, and then each type. Types ar
 A name is made of ASCII letters, digits and `_`, and no two types have the same one.
 
 ## The text form
-`build` reads this form. Each line is one of these, in any order:
+`build` reads this form, and `show` prints it. Each line is one of these, in any order:
 
     # A comment has a line to itself.
     type text

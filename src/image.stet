@@ -3,7 +3,7 @@ import crc
 import ./layout { Kind, Link, Object }
 import ./schema { ObjectType }
 
-must not panic
+must only panic explicitly
 
 pub type Image {
   pub readonly bytes: List<u8>,
@@ -50,6 +50,12 @@ Damage is Shown {
   }
 }
 
+// The kind that the header gives, before anything has been checked.
+pub fn declared_kind(bytes: [u8]) -> Kind? {
+  code = try bytes.le16(layout.kind_at)
+  Kind.all.first_where(kind => kind.code == code)
+}
+
 pub fn open_whole(take bytes: List<u8>) -> Image fails Damage {
   whole = frame(bytes, :whole)
   if whole.base_checksum() != 0 { fail :bad_header }
@@ -93,6 +99,11 @@ pub inline fn Image.follow(self, link: Link, base: Image) -> Object? {
   }
 }
 
+// The object at one of `starts`, or at the end of a link in a whole image.
+pub inline fn Image.object(self, at: Size) -> Object {
+  layout.object_at(@bytes, at) else panic("an object starts here")
+}
+
 // Checks the header, and finds where each object starts.
 fn frame(take bytes: List<u8>, kind: Kind) -> Image fails Damage {
   if bytes.size < layout.header_size or not bytes.starts_with(layout.magic) { fail :not_an_image }
@@ -101,8 +112,7 @@ fn frame(take bytes: List<u8>, kind: Kind) -> Image fails Damage {
   checksum = crc.crc32(0, bytes[layout.version_at..])
   if bytes.load_le32(layout.checksum_at) != checksum { fail :wrong_checksum }
 
-  code = bytes.load_le16(layout.kind_at)
-  found = Kind.all.first_where(known => known.code == code) else fail :bad_header
+  found = declared_kind(bytes) else fail :bad_header
   if found != kind { fail :wrong_kind(found, kind) }
 
   var at: Size = bytes.load_le32(layout.objects_at)

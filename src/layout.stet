@@ -30,6 +30,7 @@ pub table Kind | code: u16 | description: Str {
 pub type Link = u32
 pub const null: Link = 0
 
+pub fn base_link(offset: u32) -> Link { offset | 1 }
 pub fn is_in_base(link: Link) -> Bool { link % 2 == 1 }
 pub fn offset_of(link: Link) -> Size { link - link % 2 }
 
@@ -79,6 +80,10 @@ pub fn Object.link(self, position: Size) -> Link {
   require position < @link_count()
 
   @bytes.load_le32(head_size + 4 * position)
+}
+
+pub fn Object.links(self) -> List<Link> {
+  @bytes[head_size..@data_start()].load_le32s(link => link)
 }
 
 pub fn Object.data(self) -> [u8] { @bytes[@data_start()..@data_end()] }

@@ -2,18 +2,26 @@
 import cli
 import io
 import system
+import ./image { Damage, Image }
+import ./listing
 import ./source
 import ./writer { TooLarge }
 
 // Factors linked data images into one shared base and a small image for each edition.
 type Command =
   | build(source: cli.File, Build)  // make a whole image from its text form
+  | show(image: cli.File, Show)     // check an image, and print it in the text form
 
 data Build {
   out: cli.File,  // the image to write
 }
 
+data Show {
+  base: cli.File?,  // the base, if the image is an edition
+}
+
 Command is cli.Cli
+Show is cli.Cli { base as "-b --base BASE" }
 Build is cli.Cli { out as "-o --out IMAGE" }
 
 table Trouble | exit_code: u8 {
@@ -37,6 +45,11 @@ fn read(file: cli.File) -> List<u8> {
   io.reader(file.path()).read_all() catch e { fail file_failure(:unreadable, e) }
 }
 
+// Reads a file, and opens it as one kind of image.
+fn load(file: cli.File, open: fn(take List<u8>) -> Image fails Damage) -> Image {
+  open(read(file)) catch Damage(damage) { fail bad_input(file, "{damage}") }
+}
+
 fn build(file: cli.File, out: cli.File) {
   contents = read(file)
   text = contents.utf8() else fail bad_input(file, "this isn't UTF-8 text")
@@ -55,9 +68,33 @@ fn build(file: cli.File, out: cli.File) {
   io.save(out.path(), built.bytes) catch e { fail file_failure(:unwritable, e) }
 }
 
+fn show(file: cli.File, base_file: cli.File?) {
+  if base_file is some(named) {
+    base = load(named, image.open_base)
+    print_listing(load(file, (take bytes) => image.open_edition(bytes, base)), base)
+  } else {
+    shown = load(file, (take bytes) => {
+      if image.declared_kind(bytes) == :base {
+        image.open_base(bytes)
+      } else {
+        image.open_whole(bytes)
+      }
+    })
+
+    print_listing(shown, shown)
+  }
+}
+
+fn print_listing(shown: Image, base: Image) {
+  io.with_stdout(add => listing.write(shown, base, add)) catch e {
+    fail file_failure(:unwritable, e)
+  }
+}
+
 fn run(command: Command) fails Failure {
   match command {
     :build(file, options) => build(file, options.out)
+    :show(file, options) => show(file, options.base)
   }
 }
 

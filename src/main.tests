@@ -37,3 +37,12 @@ test "build says what's wrong, and writes nothing" with scenarios {
 test "whatever fails, build leaves the old image or the new one" with scenarios {
   with_examples(() => check_all_or_nothing("build de.txt -o en.img"))
 }
+
+test "show prints an image, and refuses what isn't one" with scenarios {
+  with_examples(() => {
+    expect run_command("show ja.img").stdout.contains(`= text "ジョグ"`)
+    expect run_command("show en.txt") == refusal(1, "en.txt: this isn't an image")
+    expect run_command("show en.img --base de.img")
+      == refusal(1, "de.img: this is a whole image, not a base")
+  })
+}
