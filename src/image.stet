@@ -80,6 +80,7 @@ pub fn open_edition(take bytes: List<u8>, base: Image) -> Image fails Damage {
 }
 
 pub fn Image.root(self) -> Link { @bytes.load_le32(layout.root_at) }
+pub fn Image.cell_count(self) -> Size { @bytes.size / 8 }
 pub fn Image.checksum(self) -> u32 { @bytes.load_le32(layout.checksum_at) }
 fn Image.base_checksum(self) -> u32 { @bytes.load_le32(layout.base_checksum_at) }
 

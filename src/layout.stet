@@ -34,6 +34,10 @@ pub fn base_link(offset: u32) -> Link { offset | 1 }
 pub fn is_in_base(link: Link) -> Bool { link % 2 == 1 }
 pub fn offset_of(link: Link) -> Size { link - link % 2 }
 
+// No two objects start in the same eight bytes, so a table with a cell for every eight bytes of an
+// image can hold something about each object, and be indexed without a search.
+pub fn cell_of(offset: u32) -> Size { offset / 8 }
+
 pub data Marks { is_writable: Bool = false, has_identity: Bool = false }
 
 pub type TypeNumber = Int where 0 <= it < 1024
