@@ -1,12 +1,9 @@
+import ./samples { sample }
 import ./source
 
 // A whole image can stand for an edition and its base. The first object in each is at 52.
 fn compare_texts(original: Str, factored: Str) {
-  [before, after] = [original, factored].map(objects => {
-    source.build("type n n...\nroot a\n" + objects.replace("; ", "\n"))
-  }) else panic("there are two")
-
-  check_same(before, after, after)
+  check_same(sample(original), sample(factored), sample(factored))
 }
 
 test "order, unreachable objects and merging of unmarked objects don't matter" {
