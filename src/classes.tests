@@ -1,0 +1,54 @@
+import ./model
+import ./samples { sample }
+
+fn class_count(editions: [Str]) -> Int { classify(editions.map(objects => sample(objects))).count }
+
+test "equality looks at contents and at links, in order" {
+  expect class_count([`a = n b c; b = n "x"; c = n "x"`, `a = n b b; b = n "x"`]) == 2
+  expect class_count([`a = n b -; b = n`, `a = n - b; b = n`]) == 3
+}
+
+test "cycles are equal however they're unrolled or entered" {
+  expect class_count([`a = n a`, `a = n b; b = n a`, `a = n b; b = n c; c = n b`]) == 1
+  expect class_count([`a = n b "x"; b = n a "y"`, `a = n b "y"; b = n a "x"`]) == 2
+  expect class_count([`a = n a`, `a = n b; b = n c; c = n -`]) == 4
+}
+
+test "marked objects are never equal, and nor is what leads to different ones" {
+  objects = "a = n b c; b = n m; c = n m; {each("writable", "identity")} m = n"
+  expect class_count([objects]) == 3 and class_count([objects, objects]) == 6
+}
+
+test "agrees with the model on which objects are equal" (seed: u64) {
+  family = model.random_family(seed)
+  images = family.images()
+  classes = classify(images)
+  class_of = List.filled_by(family.nodes.size, node => {
+    edition = family.nodes[node].edition
+    classes.of(edition, images[edition].starts[node - family.roots[edition]])
+  })
+
+  (reachable, equal) = (family.reachable(), family.equal_pairs())
+  for node, class in class_of { expect (class is not none) == reachable.has(node) }
+  for a in reachable {
+    for b in reachable { expect (class_of[a] == class_of[b]) == equal.has((a, b)) }
+  }
+}
+
+// Real hashes almost never collide in a test, so this is what tries the exact comparison.
+test "the classes don't depend on the hashes" (seed: u64) {
+  images = model.random_family(seed).images()
+  surveys =
+    images.map(edition => survey.survey(edition, 0).map(entry => Reached { ..entry, hash: 15 }))
+  tables = images.map(edition => List.filled(edition.cell_count(), no_class))
+  var classes = Classes { count: 0, tables }
+  cyclic = classes.settle_acyclic(images, surveys)
+  classes.settle_cyclic(images, cyclic)
+  expect classes == classify(images)
+}
+
+test "the table grows, even after a long run of marked objects" {
+  names = List.filled_by(500, n => "m{n} t{n}").join(" ")
+  objects = List.filled_by(500, n => "writable m{n} = n t{n}; t{n} = n \"{n}\"").join("; ")
+  expect class_count(["a = n {names}; {objects}"; 3]) == 3 * 501 + 500
+}
