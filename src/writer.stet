@@ -1,6 +1,6 @@
 // Lays out a new image, an object at a time.
 import crc
-import ./layout { Kind, Link, Marks, TypeNumber }
+import ./layout { Kind, Link, Marks, Object, TypeNumber }
 import ./schema { ObjectType }
 
 pub type TooLarge {}
@@ -38,6 +38,13 @@ pub fn Writer.add(
   @bytes.extend(contents)
   @bytes.grow_to(@bytes.size.round_up(4), 0)
   if @bytes.size > layout.max_image_size { fail TooLarge {} }
+}
+
+// Adds an object with the same contents and null links, and returns its offset.
+pub fn Writer.add_like(edit self, object: Object) -> u32 {
+  offset = @offset()
+  @add(object.type_number(), object.marks(), object.link_count(), object.data())
+  u32(offset)
 }
 
 pub fn Writer.set_link(edit self, object_offset: Size, position: Size, link: Link) {

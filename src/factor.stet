@@ -1,0 +1,122 @@
+// Splits whole images into one base and an edition for each.
+import parallel
+import ./classes { Classes, TooManyObjects }
+import ./compare
+import ./image { Image }
+import ./layout { Link, null }
+import ./writer { TooLarge, Writer }
+
+// How many editions have to use an object for it to go in the base.
+pub type Threshold = Int where it >= 2, "must be 2 or more"
+
+// The edition at this index doesn't have the first one's types.
+pub data DifferentTypes { index: Size }
+
+pub data Factored { base: Image, editions: List<Image> }
+
+// The result is read back from its bytes and compared with the originals, so a bug in the factoring
+// causes a panic, and never a wrong image.
+pub fn factor(originals: [Image], threshold: Threshold) -> Factored
+    fails DifferentTypes | TooManyObjects | TooLarge {
+  require originals.size > 0, every original in originals { original.kind == :whole }
+
+  if originals.find_where(original => original.types != originals[0].types) is some(index) {
+    fail DifferentTypes { index }
+  }
+
+  var packer = Packer(originals)
+  base = image.open_base(packer.pack_base(threshold)) catch damage {
+    panic("the base is sound, but {damage}")
+  }
+
+  packed = List.filled_by(originals.size, edition => packer.pack_edition(edition, base.checksum()))
+  editions = parallel.filled_by(originals.size, n => read_back(originals[n], packed[n], base))
+  Factored { base, editions }
+}
+
+fn read_back(original: Image, take bytes: List<u8>, base: Image) -> Image {
+  require original.kind == :whole
+
+  edition = image.open_edition(bytes, base) catch damage {
+    panic("an edition is sound, but {damage}")
+  }
+
+  compare.check_same(original, edition, base) catch difference {
+    panic("an edition reads as its original does, but {difference}")
+  }
+
+  edition
+}
+
+type Packer {
+  originals: [Image],
+  classes: Classes,
+  links: List<Link>,  // For each class, its copy in the base or in the edition being packed.
+}
+
+// One object of an original, which is copied to stand for its whole class.
+type Copied { edition: u32, from: u32, class: u32 }
+
+fn Packer.new(originals: [Image]) -> Packer {
+  found = classes.classify(originals)
+  Packer { originals, links: List.filled(found.count, null), classes: found }
+}
+
+// An edition that uses an object also uses all that it leads to. So whatever a shared object leads
+// to is shared too, and the base never has to point outside itself. A marked object is alone in its
+// class and has only one user, so it stays out, along with whatever leads to it.
+fn Packer.pack_base(edit self, threshold: Threshold) -> List<u8> {
+  var out = Writer(:base, @originals[0].types), copies = List<Copied>()
+  var user_counts = List.filled(@classes.count, u32(0))
+  var last_users = List<u32?>.filled(@classes.count, none)
+  for index, original in @originals {
+    edition = u32(index)
+    for from in original.starts {
+      class = @classes.of(edition, from) else continue
+      if last_users[class] == edition { continue }
+      last_users[class] = edition
+      user_counts[class] += 1
+      if user_counts[class] == threshold {
+        @links[class] = layout.base_link(out.add_like(original.object(from)))
+        copies.push(Copied { edition, from, class })
+      }
+    }
+  }
+
+  @set_links(edit out, copies)
+  out.finish(null)
+}
+
+fn Packer.pack_edition(edit self, edition: Size, base_checksum: u32) -> List<u8> {
+  original = @originals[edition]
+  var out = Writer(:edition, []), copies = List<Copied>()
+  for from in original.starts {
+    class = @classes.of(edition, from) else continue
+    if @links[class] == null {
+      @links[class] = out.add_like(original.object(from))
+      copies.push(Copied { edition: u32(edition), from, class })
+    }
+  }
+
+  @set_links(edit out, copies)
+  root = @new_link(edition, original.root())
+
+  // Below the threshold, another edition may need its own copy of the same class.
+  for copied in copies { @links[copied.class] = null }
+  out.finish(root, base_checksum)
+}
+
+fn Packer.set_links(self, edit out: Writer, copies: [Copied]) {
+  for copied in copies {
+    object = @originals[copied.edition].object(copied.from)
+    to = layout.offset_of(@links[copied.class])
+    for position in 0..object.link_count() {
+      out.set_link(to, position, @new_link(copied.edition, object.link(position)))
+    }
+  }
+}
+
+inline fn Packer.new_link(self, edition: Size, link: Link) -> Link {
+  if link == null { return null }
+  @links[@classes.of(edition, link) else panic("what a reached object links to is reached")]
+}
