@@ -1,16 +1,29 @@
 // The command line. This is the only module that reads or writes files.
 import cli
+import cores
+import file_trees
 import io
 import system
+import ./classes { TooManyObjects }
+import ./factor { DifferentTypes, Factored, Threshold }
 import ./image { Damage, Image }
 import ./listing
 import ./source
+import ./summary { base_name }
 import ./writer { TooLarge }
 
 // Factors linked data images into one shared base and a small image for each edition.
 type Command =
+  | factor(images: Files, Factor)   // split whole images into a base and editions
   | build(source: cli.File, Build)  // make a whole image from its text form
   | show(image: cli.File, Show)     // check an image, and print it in the text form
+
+type Files = List<cli.File> where it.size > 0
+
+data Factor {
+  out: cli.File,             // a new or empty folder for base.img and the editions
+  threshold: Threshold = 2,  // share an object if N editions or more use it
+}
 
 data Build {
   out: cli.File,  // the image to write
@@ -21,6 +34,7 @@ data Show {
 }
 
 Command is cli.Cli
+Factor is cli.Cli { out as "-o --out FOLDER", threshold as "-m --min-editions N" }
 Show is cli.Cli { base as "-b --base BASE" }
 Build is cli.Cli { out as "-o --out IMAGE" }
 
@@ -48,6 +62,62 @@ fn read(file: cli.File) -> List<u8> {
 // Reads a file, and opens it as one kind of image.
 fn load(file: cli.File, open: fn(take List<u8>) -> Image fails Damage) -> Image {
   open(read(file)) catch Damage(damage) { fail bad_input(file, "{damage}") }
+}
+
+fn factor_files(files: Files, options: Factor) {
+  names = edition_names(files)
+  originals = cores.map(files, file => load(file, image.open_whole))
+  factored = factor.factor(originals, options.threshold) catch e {
+    fail match e {
+      DifferentTypes(odd) =>
+        bad_input(files[odd.index], "its types aren't those of {files[0].text()}")
+      TooManyObjects(_) => Failure {
+        trouble: :bad_input,
+        message: "there are over 4 billion objects",
+      }
+      TooLarge(reason) => bad_input(options.out, "{reason}")
+    }
+  }
+
+  save_all(options.out, names, factored) catch e {
+    fail Failure { trouble: :unwritable, message: "{options.out.text()}: {e}" }
+  }
+
+  print(summary.table_of(names, originals, factored))
+}
+
+// Each edition keeps its original's file name, so those have to be distinct.
+fn edition_names(files: [cli.File]) -> List<Text> {
+  var names = Set<Text>()
+  for file in files {
+    name = file.text().split('/').last() else panic("a split has at least one part")
+    if name == base_name or not names.add(name) {
+      fail Failure { trouble: :bad_usage, message: "two outputs would both be named {name}" }
+    }
+  }
+
+  names.keys()
+}
+
+// The folder appears whole or not at all, so a base is never beside another run's editions.
+fn save_all(folder: cli.File, names: [Text], factored: Factored) {
+  options = system.TreeOptions {
+    max_total_bytes: Size.largest(),
+    max_entries: Size.largest(),
+    mode: 0o666,
+    allow_empty_target: true,
+  }
+
+  file_trees.save_tree_with(folder.path(), options, (edit tree) => {
+    tree.add_file(base_name, fill: add => add(factored.base.bytes))
+    for index, name in names {
+      tree.add_file(name, fill: add => add(factored.editions[index].bytes))
+    }
+  })
+}
+
+fn print(text: Str) {
+  io.with_stdout(add => add(text)) catch e { fail file_failure(:unwritable, e) }
 }
 
 fn build(file: cli.File, out: cli.File) {
@@ -93,6 +163,7 @@ fn print_listing(shown: Image, base: Image) {
 
 fn run(command: Command) fails Failure {
   match command {
+    :factor(files, options) => factor_files(files, options)
     :build(file, options) => build(file, options.out)
     :show(file, options) => show(file, options.base)
   }

@@ -1,5 +1,8 @@
 // These tests run the real main on a simulated machine.
-import server/scenarios { CommandResult, check_all_or_nothing, read_file, run_command, write_file }
+import server/scenarios {
+  CommandResult, check_all_or_nothing, check_concurrent, read_file, read_file_bytes, run_command,
+  write_file,
+}
 
 const english: [u8] = embed "../examples/en.txt"
 const german: [u8] = embed "../examples/de.txt"
@@ -45,4 +48,77 @@ test "show prints an image, and refuses what isn't one" with scenarios {
     expect run_command("show en.img --base de.img")
       == refusal(1, "de.img: this is a whole image, not a base")
   })
+}
+
+test "factor writes the base and the editions, and says how large they are" with scenarios {
+  with_examples(() => {
+    stdout = """
+      image     objects before  after  bytes before  after
+      base.img               -     12             -    576
+      en.img                19      7           700    156
+      de.img                19      7           716    172
+      ja.img                19      9           724    212
+      total                 57     35         2,140  1,116
+
+      """
+
+    expect run_command("factor en.img ./de.img ja.img -o out") == CommandResult { stdout }
+    expect read_file_bytes("out/ja.img")?.size == 212
+    expect run_command("show out/de.img -b out/base.img").stdout.contains("Hauptmenü")
+
+    // Only English and German have the word "Stop".
+    expect run_command("show out/base.img").stdout.contains(`"Stop"`)
+    expect run_command("factor en.img de.img ja.img -o all --min-editions 3").exit_code == 0
+    expect run_command("show all/en.img -b all/base.img").stdout.contains(`at_164 = text "Stop"`)
+    expect run_command("show out/en.img -b all/base.img")
+      == refusal(1, "out/en.img: this edition was made for another base")
+  })
+}
+
+test "factor says what's wrong, and writes nothing" with scenarios {
+  with_examples(() => {
+    write_file("other.txt", "type text\nroot -\n")
+    expect run_command("build other.txt -o other.img").exit_code == 0
+    for (arguments, expected) in [
+      ("en.img other.img", refusal(1, "other.img: its types aren't those of en.img")),
+      ("en.img de.txt", refusal(1, "de.txt: this isn't an image")),
+      ("en.img fr.img", refusal(2, "fr.img: no such file or folder")),
+      ("en.img old/en.img", refusal(2, "two outputs would both be named en.img")),
+      ("en.img base.img", refusal(2, "two outputs would both be named base.img")),
+      ("en.img de.img -m 1", refusal(2, "--min-editions: must be 2 or more (see --help)")),
+    ] {
+      expect run_command("factor -o out {arguments}") == expected
+      expect read_file_bytes("out/base.img") is none
+    }
+  })
+}
+
+test "factor replaces nothing" with scenarios {
+  with_examples(() => {
+    expect run_command("factor en.img de.img -o out").exit_code == 0
+    before = ["en.img", "out/base.img"].map(name => read_file_bytes(name))
+    for out in ["out", "en.img"] {
+      expect run_command("factor en.img ja.img -o {out}") == refusal(3, "{out}: it already exists")
+    }
+
+    expect ["en.img", "out/base.img"].map(name => read_file_bytes(name)) == before
+  })
+}
+
+test "whatever fails, factor leaves every image or none" with scenarios {
+  with_examples(() => check_all_or_nothing("factor en.img de.img -o out"))
+}
+
+table Concurrent | arguments: Str {
+  factor         | "factor en.img de.img -o out"
+  factor_others  | "factor en.img ja.img -o out"
+  rebuild        | "build ja.txt -o en.img"
+  show           | "show out/en.img -b out/base.img"
+}
+
+test "two commands at once act as if one ran after the other" (
+  first: Concurrent,
+  second: Concurrent,
+) with scenarios {
+  with_examples(() => check_concurrent(first.arguments, second.arguments, busy: ["in progress"]))
 }

@@ -1,0 +1,43 @@
+// The table that the factor command prints.
+import unicode
+import ./factor { Factored }
+import ./image { Image }
+
+pub const base_name = "base.img"
+
+pub fn table_of(names: [Text], originals: [Image], factored: Factored) -> Text {
+  var rows = List<List<Text>>()
+  rows.push(["image", "objects before", "after", "bytes before", "after"])
+  rows.push(row(base_name, none, size_of(factored.base)))
+  for index, name in names {
+    rows.push(row(name, size_of(originals[index]), size_of(factored.editions[index])))
+  }
+
+  after = total(factored.editions).plus(size_of(factored.base))
+  rows.push(row("total", total(originals), after))
+  unicode.format_table(rows, [:left, :right, :right, :right, :right])
+}
+
+type Amount { objects: Int, bytes: Int }
+
+fn Amount.plus(self, other: Amount) -> Amount {
+  Amount { objects: @objects + other.objects, bytes: @bytes + other.bytes }
+}
+
+fn size_of(image: Image) -> Amount {
+  Amount { objects: image.starts.size, bytes: image.bytes.size }
+}
+
+fn total(images: [Image]) -> Amount {
+  Amount { objects: images.sum(one => one.starts.size), bytes: images.sum(one => one.bytes.size) }
+}
+
+fn row(name: Str, before: Amount?, after: Amount) -> List<Text> {
+  [
+    name,
+    before?.objects.with_commas() else "-",
+    after.objects.with_commas(),
+    before?.bytes.with_commas() else "-",
+    after.bytes.with_commas(),
+  ]
+}
