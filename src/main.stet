@@ -5,6 +5,7 @@ import file_trees
 import io
 import system
 import ./classes { TooManyObjects }
+import ./compare
 import ./factor { DifferentTypes, Factored, Threshold }
 import ./image { Damage, Image }
 import ./listing
@@ -14,15 +15,20 @@ import ./writer { TooLarge }
 
 // Factors linked data images into one shared base and a small image for each edition.
 type Command =
-  | factor(images: Files, Factor)   // split whole images into a base and editions
+  | factor(images: Files, Factor)  // split whole images into a base and editions
+  | verify(original: cli.File, edition: cli.File, Verify)  // check that two images read the same
   | build(source: cli.File, Build)  // make a whole image from its text form
-  | show(image: cli.File, Show)     // check an image, and print it in the text form
+  | show(image: cli.File, Show)  // check an image, and print it in the text form
 
 type Files = List<cli.File> where it.size > 0
 
 data Factor {
   out: cli.File,             // a new or empty folder for base.img and the editions
   threshold: Threshold = 2,  // share an object if N editions or more use it
+}
+
+data Verify {
+  base: cli.File,  // the edition's base
 }
 
 data Build {
@@ -36,6 +42,7 @@ data Show {
 Command is cli.Cli
 Factor is cli.Cli { out as "-o --out FOLDER", threshold as "-m --min-editions N" }
 Show is cli.Cli { base as "-b --base BASE" }
+Verify is cli.Cli { base as "-b --base BASE" }
 Build is cli.Cli { out as "-o --out IMAGE" }
 
 table Trouble | exit_code: u8 {
@@ -120,6 +127,15 @@ fn print(text: Str) {
   io.with_stdout(add => add(text)) catch e { fail file_failure(:unwritable, e) }
 }
 
+fn verify(original_file: cli.File, edition_file: cli.File, base_file: cli.File) {
+  original = load(original_file, image.open_whole)
+  base = load(base_file, image.open_base)
+  edition = load(edition_file, (take bytes) => image.open_edition(bytes, base))
+  compare.check_same(original, edition, base) catch difference {
+    fail bad_input(edition_file, "it doesn't read as {original_file.text()} does: {difference}")
+  }
+}
+
 fn build(file: cli.File, out: cli.File) {
   contents = read(file)
   text = contents.utf8() else fail bad_input(file, "this isn't UTF-8 text")
@@ -164,6 +180,7 @@ fn print_listing(shown: Image, base: Image) {
 fn run(command: Command) fails Failure {
   match command {
     :factor(files, options) => factor_files(files, options)
+    :verify(original, edition, options) => verify(original, edition, options.base)
     :build(file, options) => build(file, options.out)
     :show(file, options) => show(file, options.base)
   }

@@ -122,3 +122,18 @@ test "two commands at once act as if one ran after the other" (
 ) with scenarios {
   with_examples(() => check_concurrent(first.arguments, second.arguments, busy: ["in progress"]))
 }
+
+test "verify accepts an edition's own original, and no other" with scenarios {
+  with_examples(() => {
+    expect run_command("factor en.img de.img ja.img -o out").exit_code == 0
+    for name in ["en", "de", "ja"] {
+      expect run_command("verify {name}.img out/{name}.img -b out/base.img") == CommandResult {}
+    }
+
+    difference = "the original's object at 204 has other contents"
+    expect run_command("verify en.img out/de.img -b out/base.img")
+      == refusal(1, "out/de.img: it doesn't read as en.img does: {difference}")
+    expect run_command("verify out/en.img en.img -b out/base.img")
+      == refusal(1, "out/en.img: this is an edition, not a whole image")
+  })
+}
