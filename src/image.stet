@@ -1,6 +1,7 @@
 // Opens images. This is the only way to get an Image, so each one's links have all been checked.
 import crc
 import ./layout { Kind, Link, Object }
+import ./rules
 import ./schema { ObjectType }
 
 must only panic explicitly
@@ -12,6 +13,12 @@ pub type Image {
   pub readonly starts: List<u32>,  // The offset of each object, in order.
   is_start: List<Bool>,            // For each four bytes, whether an object starts there.
 } where bytes.size >= layout.header_size
+  claim rules.are_end_to_end(@bytes, @starts, @bytes.size)
+  claim every word in 0..@is_start.size {
+    if @is_start[word] {
+      any start in @starts { start == 4 * word }
+    }
+  }
 
 // A Size here is the offset of the object that's at fault.
 pub type Damage =
@@ -57,6 +64,10 @@ pub fn declared_kind(bytes: [u8]) -> Kind? {
 }
 
 pub fn open_whole(take bytes: List<u8>) -> Image fails Damage {
+  claim never panics
+  claim if succeeds { result.bytes == old bytes and result.kind == :whole }
+  claim if succeeds { rules.is_sound(result, result) }
+
   whole = frame(bytes, :whole)
   if whole.base_checksum() != 0 { fail :bad_header }
   check_links(whole, whole)
@@ -64,6 +75,10 @@ pub fn open_whole(take bytes: List<u8>) -> Image fails Damage {
 }
 
 pub fn open_base(take bytes: List<u8>) -> Image fails Damage {
+  claim never panics
+  claim if succeeds { result.bytes == old bytes and result.kind == :base }
+  claim if succeeds { rules.is_sound(result, result) }
+
   base = frame(bytes, :base)
   if base.base_checksum() != 0 or base.root() != layout.null { fail :bad_header }
   check_links(base, base)
@@ -71,6 +86,10 @@ pub fn open_base(take bytes: List<u8>) -> Image fails Damage {
 }
 
 pub fn open_edition(take bytes: List<u8>, base: Image) -> Image fails Damage {
+  claim never panics
+  claim if succeeds { result.bytes == old bytes and result.kind == :edition }
+  claim if succeeds { rules.is_sound(result, base) }
+
   if base.kind != :base { fail :wrong_kind(base.kind, :base) }
   edition = frame(bytes, :edition)
   if edition.base_checksum() != base.checksum() { fail :wrong_base }
@@ -107,6 +126,8 @@ pub inline fn Image.object(self, at: Size) -> Object {
 
 // Checks the header, and finds where each object starts.
 fn frame(take bytes: List<u8>, kind: Kind) -> Image fails Damage {
+  claim if succeeds { result.bytes == old bytes and result.kind == kind }
+
   if bytes.size < layout.header_size or not bytes.starts_with(layout.magic) { fail :not_an_image }
   if bytes.load_le16(layout.version_at) != layout.version { fail :unknown_version }
   if bytes.load_le32(layout.size_at) != bytes.size { fail :wrong_size }
@@ -122,6 +143,14 @@ fn frame(take bytes: List<u8>, kind: Kind) -> Image fails Damage {
 
   var starts = List<u32>(), is_start = List.filled(bytes.size / 4, false)
   while at < bytes.size {
+    invariant at <= bytes.size and at % 4 == 0 and rules.are_end_to_end(bytes, starts, at)
+    invariant is_start.size == bytes.size / 4
+    invariant every word in 0..is_start.size {
+      if is_start[word] {
+        any start in starts { start == 4 * word }
+      }
+    }
+
     object = layout.object_at(bytes, at) else fail :bad_object(at)
     if object.padding().any(byte => byte != 0) { fail :bad_object(at) }
     starts.push(u32(at))
@@ -133,17 +162,23 @@ fn frame(take bytes: List<u8>, kind: Kind) -> Image fails Damage {
 }
 
 fn check_links(image: Image, base: Image) fails Damage {
+  claim if succeeds { rules.is_sound(image, base) }
+
   root = image.root()
   if root != layout.null and image.follow(root, base) is none { fail :bad_root }
   for at in image.starts { check_object(image, base, at) }
 }
 
 inline fn check_object(image: Image, base: Image, at: Size) fails Damage {
+  claim if succeeds { rules.object_is_sound(image, base, at) }
+
   object = image.find(at) else fail :bad_object(at)
   declared = base.types.get(object.type_number()) else fail :wrong_shape(at)
   if not declared.allows_link_count(object.link_count()) { fail :wrong_shape(at) }
   if image.kind == :base and object.is_marked() { fail :marked_in_base(at) }
   for position in 0..object.link_count() {
+    invariant every earlier in 0..position { rules.link_is_sound(image, base, at, earlier) }
+
     link = object.link(position)
     if link == layout.null { continue }
     target = image.follow(link, base) else fail :bad_link(at, position)

@@ -1,0 +1,84 @@
+// The rules that claims refer to. They're stated on an image's bytes, from FORMAT.md, and call none
+// of the code that they judge.
+import ./image { Image }
+import ./schema { ObjectType }
+
+pub spec fn word(bytes: [u8], at: Int) -> Int {
+  if 0 <= at <= bytes.size - 4 { Int(bytes.load_le32(at)) } else { 0 }
+}
+
+pub spec fn root(image: Image) -> Int { word(image.bytes, 16) }
+
+// The parts of the object at an offset.
+pub spec fn marks(bytes: [u8], at: Int) -> Int { word(bytes, at) % 4 }
+pub spec fn type_number(bytes: [u8], at: Int) -> Int { word(bytes, at) / 4 % 1024 }
+pub spec fn link_count(bytes: [u8], at: Int) -> Int { word(bytes, at) / 4096 }
+pub spec fn link(bytes: [u8], at: Int, position: Int) -> Int { word(bytes, at + 8 + 4 * position) }
+pub spec fn data_start(bytes: [u8], at: Int) -> Int { at + 8 + 4 * link_count(bytes, at) }
+
+pub spec fn object_end(bytes: [u8], at: Int) -> Int {
+  data_start(bytes, at) + (word(bytes, at + 4) + 3) / 4 * 4
+}
+
+// The objects at `starts` lie end to end, from where the header says that they begin up to `end`.
+pub spec fn are_end_to_end(bytes: [u8], starts: [u32], end: Int) -> Bool {
+  if starts.size == 0 { return word(bytes, 24) == end }
+  starts[0] == word(bytes, 24)
+    and object_end(bytes, starts[starts.size - 1]) == end
+    and every i in 1..starts.size { starts[i] == object_end(bytes, starts[i - 1]) }
+}
+
+pub spec fn is_start(image: Image, at: Int) -> Bool {
+  any start in image.starts { start == at }
+}
+
+// A link in `image` lands on the start of an object, and one in a base lands in the base.
+pub spec fn lands(image: Image, base: Image, target: Int) -> Bool {
+  if target % 2 == 1 {
+    image.kind != :whole and is_start(base, target - 1)
+  } else {
+    image.kind != :base and is_start(image, target)
+  }
+}
+
+// The bytes of the image that a link points into.
+pub spec fn holder(image: Image, base: Image, target: Int) -> [u8] {
+  if target % 2 == 1 { base.bytes } else { image.bytes }
+}
+
+pub spec fn offset(target: Int) -> Int { target - target % 2 }
+
+pub spec fn slot_takes(declared: ObjectType, position: Int, found: Int) -> Bool {
+  slot = if declared.is_list and position >= declared.slots.size {
+    declared.slots.size - 1
+  } else {
+    position
+  }
+
+  0 <= slot < declared.slots.size
+    and (declared.slots[slot] == 0xFFFF_FFFF or declared.slots[slot] == found)
+}
+
+pub spec fn link_is_sound(image: Image, base: Image, at: Int, position: Int) -> Bool {
+  number = type_number(image.bytes, at)
+  target = link(image.bytes, at, position)
+  found = type_number(holder(image, base, target), offset(target))
+  target == 0
+    or (lands(image, base, target)
+      and 0 <= number < base.types.size
+      and slot_takes(base.types[number], position, found))
+}
+
+pub spec fn object_is_sound(image: Image, base: Image, at: Int) -> Bool {
+  (image.kind != :base or marks(image.bytes, at) == 0)
+    and every position in 0..link_count(image.bytes, at) {
+      link_is_sound(image, base, at, position)
+    }
+}
+
+// Every link is null or lands on the start of an object of the right type. If this is a base, its
+// links stay inside it and it has no marked object.
+pub spec fn is_sound(image: Image, base: Image) -> Bool {
+  (root(image) == 0 or lands(image, base, root(image)))
+    and every at in image.starts { object_is_sound(image, base, at) }
+}
