@@ -5,6 +5,7 @@
 // pass over the objects decides whether those pairs agree.
 import ./image { Image }
 import ./layout { Link, null }
+import ./rules
 
 // A Size here is an offset in the original.
 pub type Difference =
@@ -32,12 +33,18 @@ type Counterparts { links: List<Link> }
 
 pub fn check_same(original: Image, edition: Image, base: Image) fails Difference {
   require original.kind == :whole
+  claim if succeeds and rules.is_sound(original, original) {
+    rules.reads_the_same(original, edition, base)
+  }
 
   if original.types != base.types { fail :types }
   counterparts = pair_up(original, edition, base)
   if not counterparts.agree(original.root(), edition.root()) { fail :root }
   check_objects(original, edition, base, counterparts)
   check_marked_stay_apart(original, counterparts)
+  proof if rules.is_sound(original, original) {
+    agreeing_pairs_read_the_same(original, edition, base, counterparts.links)
+  }
 }
 
 fn Counterparts.of(self, original: Link) -> Link { @links[layout.cell_of(original)] }
@@ -72,25 +79,134 @@ fn pair_up(original: Image, edition: Image, base: Image) -> Counterparts {
 
 fn check_objects(original: Image, edition: Image, base: Image, counterparts: Counterparts)
     fails Difference {
+  claim if succeeds { all_pairs_agree(original, edition, base, counterparts.links) }
+
   for at in original.starts {
-    if counterparts.of(at) == null { continue }
-    object = original.object(at)
-    counterpart = edition.follow(counterparts.of(at), base) else fail :contents(at)
-    if not object.has_contents_of(counterpart) { fail :contents(at) }
-    for position in 0..object.link_count() {
-      if not counterparts.agree(object.link(position), counterpart.link(position)) {
-        fail :link(at, position)
-      }
+    if counterparts.of(at) != null { check_pair(original, edition, base, counterparts, at) }
+  }
+}
+
+inline fn check_pair(
+  original: Image,
+  edition: Image,
+  base: Image,
+  counterparts: Counterparts,
+  at: u32,
+) fails Difference {
+  claim if succeeds { pair_agrees(original, edition, base, counterparts.links, at) }
+
+  object = original.object(at)
+  counterpart = edition.follow(counterparts.of(at), base) else fail :contents(at)
+  if not object.has_contents_of(counterpart) { fail :contents(at) }
+  for position in 0..object.link_count() {
+    if not counterparts.agree(object.link(position), counterpart.link(position)) {
+      fail :link(at, position)
     }
   }
 }
 
 fn check_marked_stay_apart(original: Image, counterparts: Counterparts) fails Difference {
+  claim if succeeds { marked_are_apart(original, counterparts.links) }
+
   var owners = Map<Link, u32>()
-  for at in original.starts {
+  for index, at in original.starts {
+    invariant every earlier in original.starts[..index] {
+      if is_marked_pair(original, counterparts.links, earlier) {
+        owners.get(counterparts.of(earlier)) == earlier
+      }
+    }
+
     link = counterparts.of(at)
     if link == null or not original.object(at).is_marked() { continue }
     if owners.get(link) is some(earlier) { fail :merged(earlier, at) }
     owners[link] = at
+  }
+}
+
+// What the checks above establish, and why it's enough.
+
+spec fn opposite(links: [Link], at: Int) -> Int {
+  if 0 <= at and at / 8 < links.size { Int(links[at / 8]) } else { 0 }
+}
+
+spec fn links_agree(links: [Link], before: Int, after: Int) -> Bool {
+  if before == 0 { after == 0 } else { after != 0 and opposite(links, before) == after }
+}
+
+spec fn pair_agrees(original: Image, edition: Image, base: Image, links: [Link], at: Int) -> Bool {
+  bytes = rules.holder(edition, base, opposite(links, at))
+  new_at = rules.offset(opposite(links, at))
+  rules.same_contents(original.bytes, at, bytes, new_at)
+    and every position in 0..rules.link_count(original.bytes, at) {
+      links_agree(
+        links,
+        rules.link(original.bytes, at, position),
+        rules.link(bytes, new_at, position),
+      )
+    }
+}
+
+spec fn all_pairs_agree(original: Image, edition: Image, base: Image, links: [Link]) -> Bool {
+  every at in original.starts {
+    opposite(links, at) == 0 or pair_agrees(original, edition, base, links, at)
+  }
+}
+
+spec fn is_marked_pair(original: Image, links: [Link], at: Int) -> Bool {
+  opposite(links, at) != 0 and rules.marks(original.bytes, at) != 0
+}
+
+spec fn marked_are_apart(original: Image, links: [Link]) -> Bool {
+  every first in original.starts {
+    every second in original.starts {
+      if is_marked_pair(original, links, first) and is_marked_pair(original, links, second) {
+        first == second or opposite(links, first) != opposite(links, second)
+      }
+    }
+  }
+}
+
+spec fn is_faithful(original: Image, edition: Image, base: Image, links: [Link]) -> Bool {
+  original.kind == :whole
+    and rules.is_sound(original, original)
+    and links_agree(links, rules.root(original), rules.root(edition))
+    and all_pairs_agree(original, edition, base, links)
+}
+
+// By induction on the path, a reader of the edition always holds the counterpart of what a reader
+// of the original holds.
+proof fn path_stays_paired(
+  original: Image,
+  edition: Image,
+  base: Image,
+  links: [Link],
+  path: [Int],
+) {
+  require is_faithful(original, edition, base, links)
+
+  spec before = rules.reach(original, original, path)
+  claim links_agree(links, before, rules.reach(edition, base, path))
+  claim before == 0 or (before % 2 == 0 and rules.is_start(original, before))
+  claim rules.path_reads_the_same(original, edition, base, path)
+
+  if path.size > 0 {
+    path_stays_paired(original, edition, base, links, path[..path.size - 1])
+  }
+}
+
+proof fn agreeing_pairs_read_the_same(original: Image, edition: Image, base: Image, links: [Link]) {
+  require is_faithful(original, edition, base, links), marked_are_apart(original, links)
+  require original.types == base.types
+  claim rules.reads_the_same(original, edition, base)
+
+  prove every path: [Int] { rules.path_reads_the_same(original, edition, base, path) } by {
+    path_stays_paired(original, edition, base, links, path)
+  }
+
+  prove every path: [Int], other: [Int] {
+    rules.paths_keep_identity(original, edition, base, path, other)
+  } by {
+    path_stays_paired(original, edition, base, links, path)
+    path_stays_paired(original, edition, base, links, other)
   }
 }

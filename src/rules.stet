@@ -82,3 +82,58 @@ pub spec fn is_sound(image: Image, base: Image) -> Bool {
   (root(image) == 0 or lands(image, base, root(image)))
     and every at in image.starts { object_is_sound(image, base, at) }
 }
+
+pub spec fn byte(bytes: [u8], at: Int) -> Int {
+  if 0 <= at < bytes.size { Int(bytes[at]) } else { 0 }
+}
+
+// The two objects have the same type, marks, number of links and data.
+pub spec fn same_contents(bytes: [u8], at: Int, other: [u8], other_at: Int) -> Bool {
+  word(bytes, at) == word(other, other_at)
+    and word(bytes, at + 4) == word(other, other_at + 4)
+    and every i in 0..word(bytes, at + 4) {
+      byte(bytes, data_start(bytes, at) + i) == byte(other, data_start(other, other_at) + i)
+    }
+}
+
+// The link that a reader holds after starting at the root, and following the link at each of these
+// positions in turn. It's null if one of them is null or doesn't exist.
+pub spec fn reach(image: Image, base: Image, path: [Int]) -> Int {
+  if path.size == 0 { return root(image) }
+  from = reach(image, base, path[..path.size - 1])
+  position = path[path.size - 1]
+  bytes = holder(image, base, from)
+  if from == 0 or not 0 <= position < link_count(bytes, offset(from)) { return 0 }
+  link(bytes, offset(from), position)
+}
+
+pub spec fn path_reads_the_same(original: Image, edition: Image, base: Image, path: [Int]) -> Bool {
+  before = reach(original, original, path)
+  after = reach(edition, base, path)
+  if before == 0 or after == 0 { return before == after }
+  same_contents(original.bytes, before, holder(edition, base, after), offset(after))
+}
+
+// If one path leads to a marked object, the other leads to that very object in the edition exactly
+// when it did in the original. So the object has been neither merged nor split.
+pub spec fn paths_keep_identity(
+  original: Image,
+  edition: Image,
+  base: Image,
+  path: [Int],
+  other: [Int],
+) -> Bool {
+  before = reach(original, original, path)
+  before == 0
+    or marks(original.bytes, before) == 0
+    or (before == reach(original, original, other))
+      == (reach(edition, base, path) == reach(edition, base, other))
+}
+
+pub spec fn reads_the_same(original: Image, edition: Image, base: Image) -> Bool {
+  original.types == base.types
+    and (every path: [Int] { path_reads_the_same(original, edition, base, path) })
+    and every path: [Int], other: [Int] {
+      paths_keep_identity(original, edition, base, path, other)
+    }
+}
