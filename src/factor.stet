@@ -4,6 +4,7 @@ import ./classes { Classes, TooManyObjects }
 import ./compare
 import ./image { Image }
 import ./layout { Link, null }
+import ./rules
 import ./writer { TooLarge, Writer }
 
 // How many editions have to use an object for it to go in the base.
@@ -14,11 +15,23 @@ pub data DifferentTypes { index: Size }
 
 pub data Factored { base: Image, editions: List<Image> }
 
+pub spec fn keeps_the_rules(originals: [Image], factored: Factored) -> Bool {
+  factored.base.kind == :base
+    and rules.is_sound(factored.base, factored.base)
+    and factored.editions.size == originals.size
+    and every n in 0..originals.size {
+      rules.is_sound(factored.editions[n], factored.base)
+        and rules.reads_the_same(originals[n], factored.editions[n], factored.base)
+    }
+}
+
 // The result is read back from its bytes and compared with the originals, so a bug in the factoring
 // causes a panic, and never a wrong image.
 pub fn factor(originals: [Image], threshold: Threshold) -> Factored
     fails DifferentTypes | TooManyObjects | TooLarge {
   require originals.size > 0, every original in originals { original.kind == :whole }
+  proved require every original in originals { rules.is_sound(original, original) }
+  claim if succeeds { keeps_the_rules(originals, result) }
 
   if originals.find_where(original => original.types != originals[0].types) is some(index) {
     fail DifferentTypes { index }
@@ -36,6 +49,8 @@ pub fn factor(originals: [Image], threshold: Threshold) -> Factored
 
 fn read_back(original: Image, take bytes: List<u8>, base: Image) -> Image {
   require original.kind == :whole
+  proved require rules.is_sound(original, original)
+  claim rules.is_sound(result, base) and rules.reads_the_same(original, result, base)
 
   edition = image.open_edition(bytes, base) catch damage {
     panic("an edition is sound, but {damage}")

@@ -9,6 +9,7 @@ import ./compare
 import ./factor { DifferentTypes, Factored, Threshold }
 import ./image { Damage, Image }
 import ./listing
+import ./rules
 import ./source
 import ./summary { base_name }
 import ./writer { TooLarge }
@@ -71,9 +72,28 @@ fn load(file: cli.File, open: fn(take List<u8>) -> Image fails Damage) -> Image 
   open(read(file)) catch Damage(damage) { fail bad_input(file, "{damage}") }
 }
 
+fn load_whole(file: cli.File) -> Image {
+  claim if succeeds { result.kind == :whole and rules.is_sound(result, result) }
+
+  load(file, image.open_whole)
+}
+
+fn load_originals(files: [cli.File]) -> List<Image> {
+  claim if succeeds {
+    every original in result { rules.is_sound(original, original) }
+  }
+
+  cores.map(files, file => load_whole(file))
+}
+
 fn factor_files(files: Files, options: Factor) {
+  // Nothing is saved but a result that has passed its checks.
+  claim before save_all(_, _, saved) {
+    last factor.factor returned checked and identical(saved, checked)
+  }
+
   names = edition_names(files)
-  originals = cores.map(files, file => load(file, image.open_whole))
+  originals = load_originals(files)
   factored = factor.factor(originals, options.threshold) catch e {
     fail match e {
       DifferentTypes(odd) =>
@@ -128,7 +148,7 @@ fn print(text: Str) {
 }
 
 fn verify(original_file: cli.File, edition_file: cli.File, base_file: cli.File) {
-  original = load(original_file, image.open_whole)
+  original = load_whole(original_file)
   base = load(base_file, image.open_base)
   edition = load(edition_file, (take bytes) => image.open_edition(bytes, base))
   compare.check_same(original, edition, base) catch difference {
