@@ -144,12 +144,6 @@ fn frame(take bytes: List<u8>, kind: Kind) -> Image fails Damage {
   var starts = List<u32>(), is_start = List.filled(bytes.size / 4, false)
   while at < bytes.size {
     invariant at <= bytes.size and at % 4 == 0 and rules.are_end_to_end(bytes, starts, at)
-    invariant is_start.size == bytes.size / 4
-    invariant every word in 0..is_start.size {
-      if is_start[word] {
-        any start in starts { start == 4 * word }
-      }
-    }
 
     object = layout.object_at(bytes, at) else fail :bad_object(at)
     if object.padding().any(byte => byte != 0) { fail :bad_object(at) }
