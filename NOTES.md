@@ -21,3 +21,14 @@
 7. A run that fails or is killed leaves no half-written set of images, and harms no input.
 
 ## Other rules
+- A null link is allowed in any slot, and as the root.
+- Equal objects inside one edition are merged too, so only a marked object's address means anything.
+- Several uses in one edition count as one toward `--min-editions`, and unreachable objects count as
+  none. With fewer editions than that number, the base has the types and no objects.
+- The same images, in the same order, always give the same bytes.
+- An input can't be named base.img, and no two can have the same file name.
+- `verify` wants each of the original's objects to have just one counterpart. So it refuses an edition
+  that has two copies where the original had one, even of an unmarked object. `factor` never makes one.
+- `build` replaces the file that `--out` names, unless that's the source.
+- A killed `factor` may leave a folder named .partial-tree-of-FOLDER, which the next run removes.
+- One run takes fewer than 2^32 - 2 objects in all, and fails if the base would reach 4 GiB.

@@ -119,7 +119,8 @@ pub inline fn Image.follow(self, link: Link, base: Image) -> Object? {
   }
 }
 
-// The object at one of `starts`, or at the end of a link in a whole image.
+// The object at an offset that is known to be a start, such as a checked link's. This is quicker
+// than `find`.
 pub inline fn Image.object(self, at: Size) -> Object {
   layout.object_at(@bytes, at) else panic("an object starts here")
 }
