@@ -27,8 +27,11 @@ pub spec fn keeps_the_rules(originals: [Image], factored: Factored) -> Bool {
 
 // The result is read back from its bytes and compared with the originals, so a bug in the factoring
 // causes a panic, and never a wrong image.
-pub fn factor(originals: [Image], threshold: Threshold) -> Factored
-    fails DifferentTypes | TooManyObjects | TooLarge {
+pub fn factor(
+  originals: [Image],
+  threshold: Threshold,
+  max_base_size: Size = layout.max_image_size,
+) -> Factored fails DifferentTypes | TooManyObjects | TooLarge {
   require originals.size > 0, every original in originals { original.kind == :whole }
   proved require every original in originals { rules.is_sound(original, original) }
   claim if succeeds { keeps_the_rules(originals, result) }
@@ -38,11 +41,17 @@ pub fn factor(originals: [Image], threshold: Threshold) -> Factored
   }
 
   var packer = Packer(originals)
-  base = image.open_base(packer.pack_base(threshold)) catch damage {
-    panic("the base is sound, but {damage}")
-  }
-
+  base_bytes = packer.pack_base(threshold, max_base_size)
+  base = image.open_base(base_bytes) catch damage { panic("the base is sound, but {damage}") }
   packed = List.filled_by(originals.size, edition => packer.pack_edition(edition, base.checksum()))
+  read_all_back(originals, packed, base)
+}
+
+fn read_all_back(originals: [Image], packed: [List<u8>], take base: Image) -> Factored {
+  proved require base.kind == :base and rules.is_sound(base, base)
+  proved require every original in originals { rules.is_sound(original, original) }
+  claim keeps_the_rules(originals, result)
+
   editions = parallel.filled_by(originals.size, n => read_back(originals[n], packed[n], base))
   Factored { base, editions }
 }
@@ -80,8 +89,8 @@ fn Packer.new(originals: [Image]) -> Packer {
 // An edition that uses an object also uses all that it leads to. So whatever a shared object leads
 // to is shared too, and the base never has to point outside itself. A marked object is alone in its
 // class and has only one user, so it stays out, along with whatever leads to it.
-fn Packer.pack_base(edit self, threshold: Threshold) -> List<u8> {
-  var out = Writer(:base, @originals[0].types), copies = List<Copied>()
+fn Packer.pack_base(edit self, threshold: Threshold, max_size: Size) -> List<u8> {
+  var out = Writer(:base, @originals[0].types, max_size), copies = List<Copied>()
   var user_counts = List.filled(@classes.count, u32(0))
   var last_users = List<u32?>.filled(@classes.count, none)
   for index, original in @originals {

@@ -50,6 +50,12 @@ test "editions have to have the same types" {
   expect factor([sample("a = n"), sample("a = n"), other], 2) fails DifferentTypes { index: 2 }
 }
 
+test "a base that's too large is refused, even though each original fits" {
+  editions = [`a = n "x"`, `a = n "x"`, `a = n "y"`, `a = n "y"`].map(objects => sample(objects))
+  expect factor(editions, 2, max_base_size: 76).base.bytes.size == 76
+  expect factor(editions, 2, max_base_size: 75) fails TooLarge {}
+}
+
 // Reads an edition against the model's nodes, without the program's own comparison. Returns where
 // each node has ended up.
 fn read_against(family: Family, index: Int, edition: Image, base: Image) -> Map<Int, Link> {

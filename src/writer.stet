@@ -9,16 +9,21 @@ TooLarge is Shown {
   fn text(self) -> LogLine { "an image has to be smaller than 4 GiB" }
 }
 
-pub type Writer { bytes: List<u8> }
+pub type Writer { bytes: List<u8>, max_size: Size }
 
-pub fn Writer.new(kind: Kind, types: [ObjectType]) -> Writer {
+// Tests pass a small `max_size`, to reach the limit cheaply.
+pub fn Writer.new(
+  kind: Kind,
+  types: [ObjectType],
+  max_size: Size = layout.max_image_size,
+) -> Writer {
   var bytes = List.filled(layout.header_size, u8(0))
   bytes[..layout.magic.size].copy_from(layout.magic)
   bytes.store_le16(layout.version_at, layout.version)
   bytes.store_le16(layout.kind_at, kind.code)
   bytes.extend(schema.encode(types) else fail TooLarge {})
   bytes.store_le32(layout.objects_at, u32.of(bytes.size) else fail TooLarge {})
-  Writer { bytes }
+  Writer { bytes, max_size }
 }
 
 // Where the next object will start.
@@ -37,7 +42,7 @@ pub fn Writer.add(
   @bytes.grow_by(4 * link_count, 0)
   @bytes.extend(contents)
   @bytes.grow_to(@bytes.size.round_up(4), 0)
-  if @bytes.size > layout.max_image_size { fail TooLarge {} }
+  if @bytes.size > @max_size { fail TooLarge {} }
 }
 
 // Adds an object with the same contents and null links, and returns its offset.
