@@ -69,6 +69,30 @@ test "an edition opens only with its own base" {
   expect open_whole(edition_of(base, 69)) fails :wrong_kind(:edition, :whole)
 }
 
+test "every bit of an edition's record of its base has to match" {
+  base = open_base(sample(:base, 69))
+  good = edition_of(base, 69)
+  (at, bit) = (each(20..24), each(0..8))
+  expect open_edition(patched(good, at, good[at] ^ (u8(1) << bit)), base) fails :wrong_base
+}
+
+test "neither a base nor a whole image names a base" {
+  (at, byte) = (each(20..24), each(u8(1), 128))
+  expect open_base(patched(sample(:base, 69), at, byte)) fails :bad_header
+  expect open_whole(patched(sample(:whole, 68), at, byte)) fails :bad_header
+}
+
+test "an edition has no types of its own, even if they're its base's" {
+  base = open_base(sample(:base, 69))
+  bytes = Writer(:edition, types()[..each(1, 2)]).finish(layout.null, base.checksum())
+  expect open_edition(bytes, base) fails :bad_types
+}
+
+test "a whole image can't stand in for a base, even if the edition names it" {
+  whole = open_whole(sample(:whole, 68))
+  expect open_edition(edition_of(whole, 69), whole) fails :wrong_kind(:whole, :base)
+}
+
 test "each fault has its own reason" {
   good = sample(:whole, 68)
   expect open_whole(patched(good, 0, 'X')) fails :not_an_image
@@ -83,14 +107,21 @@ test "each fault has its own reason" {
   expect open_whole(good + [0, 0, 0, 0]) fails :wrong_size
 }
 
-test "any flipped bit or lost end is noticed" {
-  good = sample(:whole, 68)
+test "any flipped bit or lost end is noticed, in each kind of image" {
+  base = open_base(sample(:base, 69))
+  expect_damage_is_noticed(sample(:whole, 68), open_whole)
+  expect_damage_is_noticed(base.bytes, open_base)
+  expect_damage_is_noticed(edition_of(base, 69), (take bytes) => open_edition(bytes, base))
+}
+
+fn expect_damage_is_noticed(good: [u8], open: fn(take List<u8>) -> Image fails Damage) {
+  expect open(copy good) succeeds
   for at in 0..good.size {
-    expect open_whole(copy good[..at]) fails _
+    expect open(copy good[..at]) fails _
     for bit in 0..8 {
       var bytes = copy good
       bytes[at] ^= u8(1) << bit
-      expect open_whole(bytes) fails _
+      expect open(bytes) fails _
     }
   }
 }

@@ -123,6 +123,29 @@ test "two commands at once act as if one ran after the other" (
   with_examples(() => check_concurrent(first.arguments, second.arguments, busy: ["in progress"]))
 }
 
+test "every command refuses a damaged file, and says which" with scenarios {
+  with_examples(() => {
+    expect run_command("factor en.img de.img -o out").exit_code == 0
+    (file, command) = each(
+      ("de.img", "factor en.img de.img -o again"),
+      ("de.img", "show de.img"),
+      ("de.img", "verify de.img out/de.img -b out/base.img"),
+      ("out/de.img", "show out/de.img -b out/base.img"),
+      ("out/de.img", "verify de.img out/de.img -b out/base.img"),
+      ("out/base.img", "show out/base.img"),
+      ("out/base.img", "show out/de.img -b out/base.img"),
+      ("out/base.img", "verify de.img out/de.img -b out/base.img"),
+    )
+
+    var bytes = read_file_bytes(file) else panic("it was just written")
+    bytes[bytes.size - 5] ^= 1
+    write_file(file, bytes)
+    expect run_command(command)
+      == refusal(1, "{file}: the checksum is wrong, so the image is damaged")
+    expect read_file_bytes("again/base.img") is none
+  })
+}
+
 test "verify accepts an edition's own original, and no other" with scenarios {
   with_examples(() => {
     expect run_command("factor en.img de.img ja.img -o out").exit_code == 0
