@@ -13,6 +13,7 @@ pub type Image {
   pub readonly starts: List<u32>,  // The offset of each object, in order.
   is_start: List<Bool>,            // For each four bytes, whether an object starts there.
 } where bytes.size >= layout.header_size
+  claim rules.is_intact(@bytes) and rules.has_kind(@bytes, @kind)
   claim rules.are_end_to_end(@bytes, @starts, @bytes.size)
   claim every word in 0..@is_start.size {
     if @is_start[word] {
@@ -65,8 +66,7 @@ pub fn declared_kind(bytes: [u8]) -> Kind? {
 
 pub fn open_whole(take bytes: List<u8>) -> Image fails Damage {
   claim never panics
-  claim if succeeds { result.bytes == old bytes and result.kind == :whole }
-  claim if succeeds { rules.is_sound(result, result) }
+  claim if succeeds { result.bytes == old bytes and rules.is_whole(result) }
 
   whole = frame(bytes, :whole)
   if whole.base_checksum() != 0 { fail :bad_header }
@@ -76,8 +76,7 @@ pub fn open_whole(take bytes: List<u8>) -> Image fails Damage {
 
 pub fn open_base(take bytes: List<u8>) -> Image fails Damage {
   claim never panics
-  claim if succeeds { result.bytes == old bytes and result.kind == :base }
-  claim if succeeds { rules.is_sound(result, result) }
+  claim if succeeds { result.bytes == old bytes and rules.is_base(result) }
 
   base = frame(bytes, :base)
   if base.base_checksum() != 0 or base.root() != layout.null { fail :bad_header }
@@ -87,8 +86,9 @@ pub fn open_base(take bytes: List<u8>) -> Image fails Damage {
 
 pub fn open_edition(take bytes: List<u8>, base: Image) -> Image fails Damage {
   claim never panics
-  claim if succeeds { result.bytes == old bytes and result.kind == :edition }
-  claim if succeeds { rules.is_sound(result, base) }
+  claim if succeeds {
+    result.bytes == old bytes and rules.is_edition_of(result, base)
+  }
 
   if base.kind != :base { fail :wrong_kind(base.kind, :base) }
   edition = frame(bytes, :edition)

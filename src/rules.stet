@@ -1,13 +1,36 @@
 // The rules that claims refer to. They're stated on an image's bytes, from FORMAT.md, and call none
 // of the code that they judge.
+import crc
 import ./image { Image }
+import ./layout { Kind }
 import ./schema { ObjectType }
 
 pub spec fn word(bytes: [u8], at: Int) -> Int {
   if 0 <= at <= bytes.size - 4 { Int(bytes.load_le32(at)) } else { 0 }
 }
 
+// The header's fields.
+pub spec fn checksum(bytes: [u8]) -> Int { word(bytes, 4) }
 pub spec fn root(image: Image) -> Int { word(image.bytes, 16) }
+pub spec fn named_base(bytes: [u8]) -> Int { word(bytes, 20) }
+
+// The file has the format's magic and version, and the size and the checksum that its header gives.
+pub spec fn is_intact(bytes: [u8]) -> Bool {
+  bytes.size >= 28
+    and bytes[..4] == "OBME".bytes
+    and bytes.load_le16(8) == 1
+    and word(bytes, 12) == bytes.size
+    and checksum(bytes) == crc.crc32_of(0, bytes[8..])
+}
+
+pub spec fn has_kind(bytes: [u8], kind: Kind) -> Bool {
+  bytes.size >= 28
+    and bytes.load_le16(10) == match kind {
+      :whole => 0
+      :base => 1
+      :edition => 2
+    }
+}
 
 // The parts of the object at an offset.
 pub spec fn marks(bytes: [u8], at: Int) -> Int { word(bytes, at) % 4 }
@@ -83,6 +106,26 @@ pub spec fn is_sound(image: Image, base: Image) -> Bool {
     and every at in image.starts { object_is_sound(image, base, at) }
 }
 
+// All that FORMAT.md asks of each kind of image, beyond what the claims on Image say of every one.
+pub spec fn is_whole(image: Image) -> Bool {
+  image.kind == :whole and named_base(image.bytes) == 0 and is_sound(image, image)
+}
+
+pub spec fn is_base(image: Image) -> Bool {
+  image.kind == :base
+    and named_base(image.bytes) == 0
+    and root(image) == 0
+    and is_sound(image, image)
+}
+
+pub spec fn is_edition_of(image: Image, base: Image) -> Bool {
+  image.kind == :edition
+    and base.kind == :base
+    and named_base(image.bytes) == checksum(base.bytes)
+    and image.types.size == 0
+    and is_sound(image, base)
+}
+
 pub spec fn byte(bytes: [u8], at: Int) -> Int {
   if 0 <= at < bytes.size { Int(bytes[at]) } else { 0 }
 }
@@ -136,4 +179,22 @@ pub spec fn reads_the_same(original: Image, edition: Image, base: Image) -> Bool
     and every path: [Int], other: [Int] {
       paths_keep_identity(original, edition, base, path, other)
     }
+}
+
+// The harm that the header guards against: a file that was intact no longer is, once any one of its
+// bytes has changed.
+pub proof fn a_changed_byte_shows(bytes: [u8], at: Int, changed: u8) {
+  require is_intact(bytes), 0 <= at < bytes.size, changed != bytes[at]
+  claim not is_intact(bytes.with_item_at(at, changed))
+
+  if at >= 8 {
+    prove bytes.with_item_at(at, changed)[8..] == bytes[8..].with_item_at(at - 8, changed)
+    crc.crc32_shows_change(0, bytes[8..], at - 8, changed)
+  }
+}
+
+// Nor is it intact if it has lost its end, or has had anything added there.
+pub proof fn a_changed_size_shows(shorter: [u8], longer: [u8]) {
+  require shorter.size < longer.size, shorter == longer[..shorter.size]
+  claim not (is_intact(shorter) and is_intact(longer))
 }
