@@ -3,6 +3,7 @@
 //
 // A walk from both roots proposes a counterpart for each object of the original, and then a plain
 // pass over the objects decides whether those pairs agree.
+import ./format
 import ./image { Image }
 import ./layout { Link, null }
 import ./rules
@@ -137,11 +138,11 @@ spec fn pair_agrees(original: Image, edition: Image, base: Image, links: [Link],
   bytes = rules.holder(edition, base, opposite(links, at))
   new_at = rules.offset(opposite(links, at))
   rules.same_contents(original.bytes, at, bytes, new_at)
-    and every position in 0..rules.link_count(original.bytes, at) {
+    and every position in 0..format.link_count(original.bytes, at) {
       links_agree(
         links,
-        rules.link(original.bytes, at, position),
-        rules.link(bytes, new_at, position),
+        format.link(original.bytes, at, position),
+        format.link(bytes, new_at, position),
       )
     }
 }
@@ -153,7 +154,7 @@ spec fn all_pairs_agree(original: Image, edition: Image, base: Image, links: [Li
 }
 
 spec fn is_marked_pair(original: Image, links: [Link], at: Int) -> Bool {
-  opposite(links, at) != 0 and rules.marks(original.bytes, at) != 0
+  opposite(links, at) != 0 and format.marks(original.bytes, at) != 0
 }
 
 spec fn marked_are_apart(original: Image, links: [Link]) -> Bool {

@@ -1,5 +1,6 @@
 // Opens images. This is the only way to get an Image, so each one's links have all been checked.
 import crc
+import ./format
 import ./layout { Kind, Link, Object }
 import ./rules
 import ./schema { ObjectType }
@@ -13,8 +14,8 @@ pub type Image {
   pub readonly starts: List<u32>,  // The offset of each object, in order.
   is_start: List<Bool>,            // For each four bytes, whether an object starts there.
 } where bytes.size >= layout.header_size
-  claim rules.is_intact(@bytes) and rules.has_kind(@bytes, @kind)
-  claim rules.are_end_to_end(@bytes, @starts, @bytes.size)
+  claim format.is_intact(@bytes) and format.has_kind(@bytes, @kind)
+  claim format.are_end_to_end(@bytes, @starts, @bytes.size)
   claim every word in 0..@is_start.size {
     if @is_start[word] {
       any start in @starts { start == 4 * word }
@@ -144,7 +145,7 @@ fn frame(take bytes: List<u8>, kind: Kind) -> Image fails Damage {
 
   var starts = List<u32>(), is_start = List.filled(bytes.size / 4, false)
   while at < bytes.size {
-    invariant at <= bytes.size and at % 4 == 0 and rules.are_end_to_end(bytes, starts, at)
+    invariant at <= bytes.size and at % 4 == 0 and format.are_end_to_end(bytes, starts, at)
 
     object = layout.object_at(bytes, at) else fail :bad_object(at)
     if object.padding().any(byte => byte != 0) { fail :bad_object(at) }

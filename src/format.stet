@@ -1,0 +1,71 @@
+// FORMAT.md's layout of one file, for claims to refer to. The numbers are written out again, and
+// not taken from layout.stet, so that a slip there can't change both the code and what judges it.
+import crc
+import ./layout { Kind }
+
+pub spec fn byte(bytes: [u8], at: Int) -> Int {
+  if 0 <= at < bytes.size { Int(bytes[at]) } else { 0 }
+}
+
+pub spec fn word(bytes: [u8], at: Int) -> Int {
+  if 0 <= at <= bytes.size - 4 { Int(bytes.load_le32(at)) } else { 0 }
+}
+
+// The header's fields.
+pub spec fn checksum(bytes: [u8]) -> Int { word(bytes, 4) }
+pub spec fn named_base(bytes: [u8]) -> Int { word(bytes, 20) }
+
+// The file has the format's magic and version, and the size and the checksum that its header gives.
+pub spec fn is_intact(bytes: [u8]) -> Bool {
+  bytes.size >= 28
+    and bytes[..4] == "OBME".bytes
+    and bytes.load_le16(8) == 1
+    and word(bytes, 12) == bytes.size
+    and checksum(bytes) == crc.crc32_of(0, bytes[8..])
+}
+
+pub spec fn has_kind(bytes: [u8], kind: Kind) -> Bool {
+  bytes.size >= 28
+    and bytes.load_le16(10) == match kind {
+      :whole => 0
+      :base => 1
+      :edition => 2
+    }
+}
+
+// The parts of the object at an offset.
+pub spec fn marks(bytes: [u8], at: Int) -> Int { word(bytes, at) % 4 }
+pub spec fn type_number(bytes: [u8], at: Int) -> Int { word(bytes, at) / 4 % 1024 }
+pub spec fn link_count(bytes: [u8], at: Int) -> Int { word(bytes, at) / 4096 }
+pub spec fn link(bytes: [u8], at: Int, position: Int) -> Int { word(bytes, at + 8 + 4 * position) }
+pub spec fn data_start(bytes: [u8], at: Int) -> Int { at + 8 + 4 * link_count(bytes, at) }
+
+pub spec fn object_end(bytes: [u8], at: Int) -> Int {
+  data_start(bytes, at) + (word(bytes, at + 4) + 3) / 4 * 4
+}
+
+// The objects at `starts` lie end to end, from where the header says that they begin up to `end`.
+pub spec fn are_end_to_end(bytes: [u8], starts: [u32], end: Int) -> Bool {
+  if starts.size == 0 { return word(bytes, 24) == end }
+  starts[0] == word(bytes, 24)
+    and object_end(bytes, starts[starts.size - 1]) == end
+    and every i in 1..starts.size { starts[i] == object_end(bytes, starts[i - 1]) }
+}
+
+// The harm that the header guards against: a file that was intact no longer is, once any one of its
+// bytes has changed.
+pub proof fn a_changed_byte_shows(bytes: [u8], at: Int, changed: u8) {
+  require is_intact(bytes), 0 <= at < bytes.size, changed != bytes[at]
+  claim not is_intact(bytes.with_item_at(at, changed))
+
+  if at >= 8 {
+    prove bytes.with_item_at(at, changed)[8..] == bytes[8..].with_item_at(at - 8, changed)
+    crc.crc32_shows_change(0, bytes[8..], at - 8, changed)
+  }
+}
+
+// Nor is it intact if it has lost its end, or has had anything added there.
+pub proof fn a_changed_size_shows(shorter: [u8], longer: [u8]) {
+  require shorter.size < longer.size, shorter == longer[..shorter.size]
+  claim not (is_intact(shorter) and is_intact(longer))
+}
