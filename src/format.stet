@@ -2,6 +2,7 @@
 // not taken from layout.stet, so that a slip there can't change both the code and what judges it.
 import crc
 import ./layout { Kind }
+import ./schema { ObjectType }
 
 pub spec fn byte(bytes: [u8], at: Int) -> Int {
   if 0 <= at < bytes.size { Int(bytes[at]) } else { 0 }
@@ -9,6 +10,10 @@ pub spec fn byte(bytes: [u8], at: Int) -> Int {
 
 pub spec fn word(bytes: [u8], at: Int) -> Int {
   if 0 <= at <= bytes.size - 4 { Int(bytes.load_le32(at)) } else { 0 }
+}
+
+pub spec fn are_zeros(bytes: [u8], from: Int, to: Int) -> Bool {
+  every at in from..to { byte(bytes, at) == 0 }
 }
 
 // The header's fields.
@@ -31,6 +36,53 @@ pub spec fn has_kind(bytes: [u8], kind: Kind) -> Bool {
       :base => 1
       :edition => 2
     }
+}
+
+// The parts of the entry at an offset in a type table.
+pub spec fn name_start(table: [u8], at: Int) -> Int { at + 12 + 4 * word(table, at + 4) }
+pub spec fn name_end(table: [u8], at: Int) -> Int { name_start(table, at) + word(table, at) }
+
+pub spec fn entry_end(table: [u8], at: Int) -> Int {
+  name_start(table, at) + (word(table, at) + 3) / 4 * 4
+}
+
+// Where the entry of the type with this number starts.
+pub spec fn entry_start(table: [u8], number: Int) -> Int {
+  if number <= 0 { 4 } else { entry_end(table, entry_start(table, number - 1)) }
+}
+
+// The entry at this offset spells out this type.
+pub spec fn is_entry_of(table: [u8], at: Int, declared: ObjectType) -> Bool {
+  0 <= at
+    and entry_end(table, at) <= table.size
+    and word(table, at + 4) == declared.slots.size
+    and word(table, at + 8) == Int(declared.is_list)
+    and (every i in 0..declared.slots.size { declared.slots[i] == word(table, at + 12 + 4 * i) })
+    and declared.name.bytes == table[name_start(table, at)..name_end(table, at)]
+    and are_zeros(table, name_end(table, at), entry_end(table, at))
+}
+
+pub spec fn is_valid_type(declared: ObjectType, type_count: Int) -> Bool {
+  declared.name.size > 0
+    and (every c in declared.name.bytes { c is 'a'..='z' | 'A'..='Z' | '0'..='9' | '_' })
+    and every slot in declared.slots { slot == 0xFFFF_FFFF or slot < type_count }
+}
+
+// The table has these types, in order, and nothing else.
+pub spec fn is_table_of(table: [u8], types: [ObjectType]) -> Bool {
+  word(table, 0) == types.size
+    and types.size <= 1024
+    and entry_start(table, types.size) == table.size
+    and every n in 0..types.size {
+      is_entry_of(table, entry_start(table, n), types[n])
+        and is_valid_type(types[n], types.size)
+        and every earlier in 0..n { types[earlier].name != types[n].name }
+    }
+}
+
+// An image's table lies between its header and its objects.
+pub spec fn has_types(bytes: [u8], types: [ObjectType]) -> Bool {
+  28 <= word(bytes, 24) <= bytes.size and is_table_of(bytes[28..word(bytes, 24)], types)
 }
 
 // The parts of the object at an offset.

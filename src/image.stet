@@ -15,6 +15,7 @@ pub type Image {
   is_start: List<Bool>,            // For each four bytes, whether an object starts there.
 } where bytes.size >= layout.header_size
   claim format.is_intact(@bytes) and format.has_kind(@bytes, @kind)
+  claim format.has_types(@bytes, @types)
   claim format.are_end_to_end(@bytes, @starts, @bytes.size)
   claim every word in 0..@is_start.size {
     if @is_start[word] {

@@ -49,15 +49,23 @@ pub spec fn link_is_sound(image: Image, base: Image, at: Int, position: Int) -> 
       and slot_takes(base.types[number], position, found))
 }
 
+// The object's type exists, and takes as many links as the object has.
+pub spec fn has_its_shape(bytes: [u8], at: Int, types: [ObjectType]) -> Bool {
+  declared = types.get(type_number(bytes, at)) else return false
+  count = link_count(bytes, at)
+  if declared.is_list { count >= declared.slots.size - 1 } else { count == declared.slots.size }
+}
+
 pub spec fn object_is_sound(image: Image, base: Image, at: Int) -> Bool {
-  (image.kind != :base or marks(image.bytes, at) == 0)
+  has_its_shape(image.bytes, at, base.types)
+    and (image.kind != :base or marks(image.bytes, at) == 0)
     and every position in 0..link_count(image.bytes, at) {
       link_is_sound(image, base, at, position)
     }
 }
 
-// Every link is null or lands on the start of an object of the right type. If this is a base, its
-// links stay inside it and it has no marked object.
+// Every object has its type's shape, and every link is null or lands on the start of an object of
+// the right type. If this is a base, its links stay inside it and it has no marked object.
 pub spec fn is_sound(image: Image, base: Image) -> Bool {
   (root(image) == 0 or lands(image, base, root(image)))
     and every at in image.starts { object_is_sound(image, base, at) }

@@ -1,5 +1,6 @@
 // The types of an image's objects, and the table that stores them (FORMAT.md, "Types").
 import cursor
+import ./format
 
 must not panic
 
@@ -28,10 +29,21 @@ pub fn is_name(word: [u8]) -> Bool { word.size > 0 and word.all(c => name_chars.
 
 // Returns none unless the bytes are exactly one valid table.
 pub fn decode(bytes: [u8]) -> List<ObjectType>? {
+  claim if result is some(types) { format.is_table_of(bytes, types) }
+
   var reader = cursor.new(bytes), types = List<ObjectType>()
   count = reader.le32() catch _ { return none }
   if count > max_types { return none }
-  for _ in 0..count {
+  for number in 0..count {
+    spec at = format.entry_start(bytes, number)
+
+    invariant types.size == number and 0 <= at <= bytes.size and reader.rest == bytes[at..]
+    invariant every n in 0..number {
+      format.is_entry_of(bytes, format.entry_start(bytes, n), types[n])
+        and format.is_valid_type(types[n], count)
+        and every earlier in 0..n { types[earlier].name != types[n].name }
+    }
+
     next = try (decode_type(edit reader, count) catch _ { none })
     if types.any(earlier => earlier.name == next.name) { return none }
     types.push(next)
