@@ -48,6 +48,8 @@ pub spec fn entry_end(table: [u8], at: Int) -> Int {
 
 // Where the entry of the type with this number starts.
 pub spec fn entry_start(table: [u8], number: Int) -> Int {
+  claim result % 4 == 0
+
   if number <= 0 { 4 } else { entry_end(table, entry_start(table, number - 1)) }
 }
 
@@ -96,12 +98,29 @@ pub spec fn object_end(bytes: [u8], at: Int) -> Int {
   data_start(bytes, at) + (word(bytes, at + 4) + 3) / 4 * 4
 }
 
+// An object at this offset is aligned, fits in the file, and is padded with zeros.
+pub spec fn is_object(bytes: [u8], at: Int) -> Bool {
+  at % 4 == 0
+    and object_end(bytes, at) <= bytes.size
+    and are_zeros(bytes, data_start(bytes, at) + word(bytes, at + 4), object_end(bytes, at))
+}
+
 // The objects at `starts` lie end to end, from where the header says that they begin up to `end`.
 pub spec fn are_end_to_end(bytes: [u8], starts: [u32], end: Int) -> Bool {
   if starts.size == 0 { return word(bytes, 24) == end }
   starts[0] == word(bytes, 24)
     and object_end(bytes, starts[starts.size - 1]) == end
     and every i in 1..starts.size { starts[i] == object_end(bytes, starts[i - 1]) }
+}
+
+// There's only one way to cut a file into objects: where some of them end, the next one starts.
+pub proof fn next_start_is_fixed(bytes: [u8], starts: [u32], done: [u32], end: Int) {
+  require are_end_to_end(bytes, starts, bytes.size)
+  require every start in starts { is_object(bytes, start) }
+  require done.is_prefix_of(starts), are_end_to_end(bytes, done, end)
+  claim if end < bytes.size { starts.get(done.size) == end } else { done == starts }
+
+  if done.size < starts.size { prove starts[done.size] == end }
 }
 
 // The harm that the header guards against: a file that was intact no longer is, once any one of its

@@ -7,6 +7,8 @@ import ./schema { ObjectType }
 
 must only panic explicitly
 
+// The claims are what FORMAT.md asks of every file, and they fix each field from the bytes. So in a
+// claim, `every image: Image` means every file that's laid out correctly, whatever its links are.
 pub type Image {
   pub readonly bytes: List<u8>,
   pub readonly kind: Kind,
@@ -17,6 +19,9 @@ pub type Image {
   claim format.is_intact(@bytes) and format.has_kind(@bytes, @kind)
   claim format.has_types(@bytes, @types)
   claim format.are_end_to_end(@bytes, @starts, @bytes.size)
+  claim every start in @starts { format.is_object(@bytes, start) }
+  claim @is_start.size == @bytes.size / 4
+  claim every start in @starts { @is_start.get(start / 4) == true }
   claim every word in 0..@is_start.size {
     if @is_start[word] {
       any start in @starts { start == 4 * word }
@@ -70,6 +75,11 @@ pub fn open_whole(take bytes: List<u8>) -> Image fails Damage {
   claim never panics
   claim if succeeds { result.bytes == old bytes and rules.is_whole(result) }
 
+  // No good image is refused.
+  claim every image: Image {
+    if image.bytes == old bytes and rules.is_whole(image) { succeeds }
+  }
+
   whole = frame(bytes, :whole)
   if whole.base_checksum() != 0 { fail :bad_header }
   check_links(whole, whole)
@@ -79,6 +89,9 @@ pub fn open_whole(take bytes: List<u8>) -> Image fails Damage {
 pub fn open_base(take bytes: List<u8>) -> Image fails Damage {
   claim never panics
   claim if succeeds { result.bytes == old bytes and rules.is_base(result) }
+  claim every image: Image {
+    if image.bytes == old bytes and rules.is_base(image) { succeeds }
+  }
 
   base = frame(bytes, :base)
   if base.base_checksum() != 0 or base.root() != layout.null { fail :bad_header }
@@ -90,6 +103,10 @@ pub fn open_edition(take bytes: List<u8>, base: Image) -> Image fails Damage {
   claim never panics
   claim if succeeds {
     result.bytes == old bytes and rules.is_edition_of(result, base)
+  }
+
+  claim every image: Image {
+    if image.bytes == old bytes and rules.is_edition_of(image, base) { succeeds }
   }
 
   if base.kind != :base { fail :wrong_kind(base.kind, :base) }
@@ -107,6 +124,8 @@ fn Image.base_checksum(self) -> u32 { @bytes.load_le32(layout.base_checksum_at) 
 
 // Returns none unless an object starts at that offset.
 pub inline fn Image.find(self, at: Size) -> Object? {
+  claim (result is not none) == rules.is_start(self, at)
+
   if at % 4 != 0 or @is_start.get(at / 4) != true { return none }
   layout.object_at(@bytes, at)
 }
@@ -114,6 +133,8 @@ pub inline fn Image.find(self, at: Size) -> Object? {
 // Returns the object that a link in this image leads to, or none if the link is null or bad. An
 // image that isn't an edition is its own `base`.
 pub inline fn Image.follow(self, link: Link, base: Image) -> Object? {
+  claim (result is not none) == rules.lands(self, base, link)
+
   if layout.is_in_base(link) {
     if @kind == :whole { none } else { base.find(layout.offset_of(link)) }
   } else {
@@ -130,6 +151,11 @@ pub inline fn Image.object(self, at: Size) -> Object {
 // Checks the header, and finds where each object starts.
 fn frame(take bytes: List<u8>, kind: Kind) -> Image fails Damage {
   claim if succeeds { result.bytes == old bytes and result.kind == kind }
+  claim every image: Image {
+    if image.bytes == old bytes and image.kind == kind {
+      succeeds and result.types == image.types and result.starts == image.starts
+    }
+  }
 
   if bytes.size < layout.header_size or not bytes.starts_with(layout.magic) { fail :not_an_image }
   if bytes.load_le16(layout.version_at) != layout.version { fail :unknown_version }
@@ -147,6 +173,21 @@ fn frame(take bytes: List<u8>, kind: Kind) -> Image fails Damage {
   var starts = List<u32>(), is_start = List.filled(bytes.size / 4, false)
   while at < bytes.size {
     invariant at <= bytes.size and at % 4 == 0 and format.are_end_to_end(bytes, starts, at)
+    invariant every start in starts {
+      format.is_object(bytes, start) and is_start.get(start / 4) == true
+    }
+
+    invariant every image: Image {
+      if image.bytes == bytes { starts.is_prefix_of(image.starts) }
+    }
+
+    prove every image: Image {
+      if image.bytes == bytes {
+        image.starts.get(starts.size) == at and format.is_object(bytes, at)
+      }
+    } by {
+      format.next_start_is_fixed(bytes, image.starts, starts, at)
+    }
 
     object = layout.object_at(bytes, at) else fail :bad_object(at)
     if object.padding().any(byte => byte != 0) { fail :bad_object(at) }
@@ -155,11 +196,17 @@ fn frame(take bytes: List<u8>, kind: Kind) -> Image fails Damage {
     at += object.size()
   }
 
+  prove every image: Image {
+    if image.bytes == bytes { image.starts == starts }
+  } by {
+    format.next_start_is_fixed(bytes, image.starts, starts, at)
+  }
+
   Image { bytes, kind, types, starts, is_start }
 }
 
 fn check_links(image: Image, base: Image) fails Damage {
-  claim if succeeds { rules.is_sound(image, base) }
+  claim succeeds == rules.is_sound(image, base)
 
   root = image.root()
   if root != layout.null and image.follow(root, base) is none { fail :bad_root }
@@ -167,7 +214,8 @@ fn check_links(image: Image, base: Image) fails Damage {
 }
 
 inline fn check_object(image: Image, base: Image, at: Size) fails Damage {
-  claim if succeeds { rules.object_is_sound(image, base, at) }
+  proved require rules.is_start(image, at)
+  claim succeeds == rules.object_is_sound(image, base, at)
 
   object = image.find(at) else fail :bad_object(at)
   declared = base.types.get(object.type_number()) else fail :wrong_shape(at)
@@ -177,8 +225,15 @@ inline fn check_object(image: Image, base: Image, at: Size) fails Damage {
     invariant every earlier in 0..position { rules.link_is_sound(image, base, at, earlier) }
 
     link = object.link(position)
+    prove link == format.link(image.bytes, at, position)
     if link == layout.null { continue }
-    target = image.follow(link, base) else fail :bad_link(at, position)
+    target = image.follow(link, base) else {
+      prove not rules.link_is_sound(image, base, at, position)
+      fail :bad_link(at, position)
+    }
+
+    prove rules.link_is_sound(image, base, at, position)
+      == declared.allows_target(position, target.type_number())
     if not declared.allows_target(position, target.type_number()) { fail :bad_link(at, position) }
   }
 }

@@ -30,6 +30,9 @@ pub fn is_name(word: [u8]) -> Bool { word.size > 0 and word.all(c => name_chars.
 // Returns none unless the bytes are exactly one valid table.
 pub fn decode(bytes: [u8]) -> List<ObjectType>? {
   claim if result is some(types) { format.is_table_of(bytes, types) }
+  claim every wanted: List<ObjectType> {
+    if format.is_table_of(bytes, wanted) { result == wanted }
+  }
 
   var reader = cursor.new(bytes), types = List<ObjectType>()
   count = reader.le32() catch _ { return none }
@@ -42,6 +45,10 @@ pub fn decode(bytes: [u8]) -> List<ObjectType>? {
       format.is_entry_of(bytes, format.entry_start(bytes, n), types[n])
         and format.is_valid_type(types[n], count)
         and every earlier in 0..n { types[earlier].name != types[n].name }
+    }
+
+    invariant every wanted: List<ObjectType> {
+      if format.is_table_of(bytes, wanted) { count == wanted.size and types == wanted[..number] }
     }
 
     next = try (decode_type(edit reader, count) catch _ { none })
