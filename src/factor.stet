@@ -16,12 +16,10 @@ pub data DifferentTypes { index: Size }
 pub data Factored { base: Image, editions: List<Image> }
 
 pub spec fn keeps_the_rules(originals: [Image], factored: Factored) -> Bool {
-  factored.base.kind == :base
-    and rules.is_sound(factored.base, factored.base)
+  rules.is_base(factored.base)
     and factored.editions.size == originals.size
     and every n in 0..originals.size {
-      rules.is_sound(factored.editions[n], factored.base)
-        and rules.reads_the_same(originals[n], factored.editions[n], factored.base)
+      rules.stands_for(originals[n], factored.editions[n], factored.base)
     }
 }
 
@@ -48,7 +46,7 @@ pub fn factor(
 }
 
 fn read_all_back(originals: [Image], packed: [List<u8>], take base: Image) -> Factored {
-  proved require base.kind == :base and rules.is_sound(base, base)
+  proved require rules.is_base(base)
   proved require every original in originals { rules.is_sound(original, original) }
   claim keeps_the_rules(originals, result)
 
@@ -59,7 +57,7 @@ fn read_all_back(originals: [Image], packed: [List<u8>], take base: Image) -> Fa
 fn read_back(original: Image, take bytes: List<u8>, base: Image) -> Image {
   require original.kind == :whole
   proved require rules.is_sound(original, original)
-  claim rules.is_sound(result, base) and rules.reads_the_same(original, result, base)
+  claim rules.stands_for(original, result, base)
 
   edition = image.open_edition(bytes, base) catch damage {
     panic("an edition is sound, but {damage}")

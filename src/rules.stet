@@ -141,3 +141,9 @@ pub spec fn reads_the_same(original: Image, edition: Image, base: Image) -> Bool
       paths_keep_identity(original, edition, base, path, other)
     }
 }
+
+// This is a good edition of that very base, and a reader can't tell it from the original.
+pub spec fn stands_for(original: Image, edition: Image, base: Image) -> Bool {
+  opaque
+  is_edition_of(edition, base) and reads_the_same(original, edition, base)
+}
