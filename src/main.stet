@@ -67,13 +67,18 @@ fn read(file: cli.File) -> List<u8> {
   io.reader(file.path()).read_all() catch e { fail file_failure(:unreadable, e) }
 }
 
+// The image is what a read of this file returned.
+spec fn came_from(image: Image, file: cli.File) -> Bool {
+  any read(from) returned bytes { identical(from, file) and bytes == image.bytes }
+}
+
 // Reads a file, and opens it as one kind of image.
 fn load(file: cli.File, open: fn(take List<u8>) -> Image fails Damage) -> Image {
   open(read(file)) catch Damage(damage) { fail bad_input(file, "{damage}") }
 }
 
 fn load_whole(file: cli.File) -> Image {
-  claim if succeeds { result.kind == :whole and rules.is_sound(result, result) }
+  claim if succeeds { came_from(result, file) and rules.is_whole(result) }
 
   load(file, image.open_whole)
 }
@@ -147,7 +152,21 @@ fn print(text: Str) {
   io.with_stdout(add => add(text)) catch e { fail file_failure(:unwritable, e) }
 }
 
+// The three files were read and are good, and the edition with its base reads as the original does.
+spec fn are_verified(original_file: cli.File, edition_file: cli.File, base_file: cli.File) -> Bool {
+  any original: Image, edition: Image, base: Image {
+    came_from(original, original_file)
+      and came_from(edition, edition_file)
+      and came_from(base, base_file)
+      and rules.is_whole(original)
+      and rules.is_base(base)
+      and rules.stands_for(original, edition, base)
+  }
+}
+
 fn verify(original_file: cli.File, edition_file: cli.File, base_file: cli.File) {
+  claim if succeeds { are_verified(original_file, edition_file, base_file) }
+
   original = load_whole(original_file)
   base = load(base_file, image.open_base)
   edition = load(edition_file, (take bytes) => image.open_edition(bytes, base))
@@ -198,6 +217,10 @@ fn print_listing(shown: Image, base: Image) {
 }
 
 fn run(command: Command) fails Failure {
+  claim if succeeds and command is :verify(original, edition, options) {
+    are_verified(original, edition, options.base)
+  }
+
   match command {
     :factor(files, options) => factor_files(files, options)
     :verify(original, edition, options) => verify(original, edition, options.base)
@@ -207,6 +230,10 @@ fn run(command: Command) fails Failure {
 }
 
 fn main() -> u8 {
+  // Only a command that succeeded exits with 0, apart from the likes of --help.
+  claim if result == 0 { run returned _ or cli.read<Command> failed _ }
+  claim if run failed _ { result != 0 }
+
   command = cli.read<Command>("editions") catch e { return cli.report(e) }
   run(command) catch failure {
     return io.report(failure.trouble.exit_code, "editions: {system.unquoted_line(failure.message)}")
