@@ -85,17 +85,26 @@ fn load_whole(file: cli.File) -> Image {
 
 fn load_originals(files: [cli.File]) -> List<Image> {
   claim if succeeds {
-    every original in result { rules.is_sound(original, original) }
+    result.size == files.size
+      and every n in 0..files.size { came_from(result[n], files[n]) and rules.is_whole(result[n]) }
   }
 
   cores.map(files, file => load_whole(file))
 }
 
 fn factor_files(files: Files, options: Factor) {
-  // Nothing is saved but a result that has passed its checks.
+  // Nothing is saved but a result that has passed its checks, against the files that were named.
+  claim before save_all(_, _, saved) {
+    any load_originals(from) returned originals {
+      identical(from, files) and factor.keeps_the_rules(originals, saved)
+    }
+  }
+
   claim before save_all(_, _, saved) {
     last factor.factor returned checked and identical(saved, checked)
   }
+
+  claim if succeeds { save_all returned _ }
 
   names = edition_names(files)
   originals = load_originals(files)
@@ -133,6 +142,18 @@ fn edition_names(files: [cli.File]) -> List<Text> {
 
 // The folder appears whole or not at all, so a base is never beside another run's editions.
 fn save_all(folder: cli.File, names: [Text], factored: Factored) {
+  // Nothing that's there already is replaced, so no input is.
+  claim before file_trees.save_tree_with(_, options, _) { not options.replace_target }
+
+  // Each image is added under its own name, and none is left out.
+  claim if succeeds { add_image.calls.size == names.size + 1 }
+  claim before add_image(_, name, added) {
+    (name == base_name and added.bytes == factored.base.bytes)
+      or any n in 0..min(names.size, factored.editions.size) {
+        name == names[n] and added.bytes == factored.editions[n].bytes
+      }
+  }
+
   options = system.TreeOptions {
     max_total_bytes: Size.largest(),
     max_entries: Size.largest(),
@@ -141,11 +162,13 @@ fn save_all(folder: cli.File, names: [Text], factored: Factored) {
   }
 
   file_trees.save_tree_with(folder.path(), options, (edit tree) => {
-    tree.add_file(base_name, fill: add => add(factored.base.bytes))
-    for index, name in names {
-      tree.add_file(name, fill: add => add(factored.editions[index].bytes))
-    }
+    add_image(edit tree, base_name, factored.base)
+    for index, name in names { add_image(edit tree, name, factored.editions[index]) }
   })
+}
+
+fn add_image(edit tree: file_trees.TreeWriter, name: Str, added: Image) {
+  tree.add_file(name, fill: add => add(added.bytes))
 }
 
 fn print(text: Str) {
@@ -176,6 +199,13 @@ fn verify(original_file: cli.File, edition_file: cli.File, base_file: cli.File) 
 }
 
 fn build(file: cli.File, out: cli.File) {
+  // The source is never replaced.
+  claim before io.save(path, _, _) {
+    any io.is_same_file(first, second) returned false {
+      identical(first, file.path()) and identical(second, path)
+    }
+  }
+
   contents = read(file)
   text = contents.utf8() else fail bad_input(file, "this isn't UTF-8 text")
   built = source.build(text) catch e {
@@ -217,6 +247,15 @@ fn print_listing(shown: Image, base: Image) {
 }
 
 fn run(command: Command) fails Failure {
+  // verify and show write no file, and the others write only in ways that are all or nothing.
+  claim never uses files except [
+    files.read,
+    file_trees.save_tree_with,
+    file_trees.TreeWriter.add_file,
+    io.save,
+  ]
+  claim before file_trees.save_tree_with(_, _, _) { command is :factor(_, _) }
+  claim before io.save(_, _, _) { command is :build(_, _) }
   claim if succeeds and command is :verify(original, edition, options) {
     are_verified(original, edition, options.base)
   }
