@@ -25,7 +25,7 @@ test "agrees with the model on which objects are equal" (seed: u64) {
   classes = classify(images)
   class_of = List.filled_by(family.nodes.size, node => {
     edition = family.nodes[node].edition
-    classes.of(edition, images[edition].starts[node - family.roots[edition]])
+    classes.of(edition, images[edition].starts[family.position_of(node)])
   })
 
   (reachable, equal) = (family.reachable(), family.equal_pairs())

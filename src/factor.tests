@@ -1,4 +1,3 @@
-import ./layout { Marks }
 import ./model { Family }
 import ./samples { sample }
 import ./source
@@ -45,6 +44,22 @@ test "images with nothing in them" {
   expect factored.base.starts.is_empty() and factored.editions[1].root() == null
 }
 
+test "a threshold in the hundreds is met by exactly that many editions" {
+  editions = List.filled(300, sample(`a = n "x"`))
+  expect factor(editions, 300).base.starts.size == 1
+  expect factor(editions, each(301, (1 << 32) + 2)).base.starts.is_empty()
+}
+
+test "objects that differ in one bit of their type's number aren't merged" {
+  numbers = List.filled_by(10, bit => 1023 - (1 << bit)) + [1023]
+  types = List.filled_by(1024, number => "type t{number} *...\n").join("")
+  objects = numbers.map(number => "o{number} = t{number}\n").join("")
+  links = numbers.map(number => "o{number}").join(" ")
+  original = source.build("{types}{objects}root a\na = t0 {links}")
+  base = factor([original, original], 2).base
+  expect base.starts.map(at => Int(base.object(at).type_number())) == numbers + [0]
+}
+
 test "editions have to have the same types" {
   other = source.build("type n *...\nroot -")
   expect factor([sample("a = n"), sample("a = n"), other], 2) fails DifferentTypes { index: 2 }
@@ -59,7 +74,9 @@ test "a base that's too large is refused, even though each original fits" {
 // Reads an edition against the model's nodes, without the program's own comparison. Returns where
 // each node has ended up.
 fn read_against(family: Family, index: Int, edition: Image, base: Image) -> Map<Int, Link> {
-  var found = Map<Int, Link>(), pending = [(family.roots[index], edition.root())].list()
+  var found = Map<Int, Link>(), pending = List<(Int, Link)>()
+  expect (edition.root() == null) == (family.roots[index] is none)
+  if family.roots[index] is some(root) { pending.push((root, edition.root())) }
   while pending.pop() is some((number, link)) {
     if found.get(number) is some(earlier) {
       expect earlier == link
@@ -69,10 +86,9 @@ fn read_against(family: Family, index: Int, edition: Image, base: Image) -> Map<
     found[number] = link
     node = family.nodes[number]
     object = edition.follow(link, base) else panic("a link leads nowhere")
-    expect base.types[object.type_number()].name == node.type_name
+    expect base.types[object.type_number()].name == "t{node.shape}"
     expect object.data() == node.contents.replace(`\x00`, "\0").bytes
-    expect object.marks()
-      == Marks { is_writable: node.mark == "writable", has_identity: node.mark == "identity" }
+    expect object.marks() == node.marks
     expect object.links().map(target => target == null) == node.links.map(next => next is none)
     for position, next in node.links {
       if next is some(target) { pending.push((target, object.link(position))) }
@@ -82,15 +98,19 @@ fn read_against(family: Family, index: Int, edition: Image, base: Image) -> Map<
   found
 }
 
-test "each edition reads as the model does, and holds just what it has to" (
-  seed: u64,
-  is_strict: Bool,
-) {
-  family = model.random_family(seed)
-  threshold = if is_strict { 3 } else { 2 }
-  Factored { base, editions } = factor(family.images(), threshold)
+test "each edition reads as the model does, and holds just what it has to" (seed: u64) {
+  expect_as_modeled(model.random_family(seed))
+}
 
-  (reachable, equal) = (family.reachable(), family.equal_pairs())
+// Tries every threshold, up to one that no object can meet.
+fn expect_as_modeled(family: Family) {
+  equal = family.equal_pairs()
+  for threshold in 2..=max(family.roots.size + 1, 3) { expect_placement(family, equal, threshold) }
+}
+
+fn expect_placement(family: Family, equal: Set<(Int, Int)>, threshold: Threshold) {
+  Factored { base, editions } = factor(family.images(), threshold)
+  reachable = family.reachable()
   var base_links = Map<Int, Link>()
   for index, edition in editions {
     found = read_against(family, index, edition, base)
@@ -113,4 +133,53 @@ fn expect_one_copy_each(links: Map<Int, Link>, equal: Set<(Int, Int)>) {
   for a, first in links {
     for b, second in links { expect (first == second) == equal.has((a, b)) }
   }
+}
+
+// Otherwise a change to the generator could leave the test above with little to try.
+test "a fixed set of random families has each kind of case, and is factored as modeled" {
+  var seen = Map<Text, Int>()
+  for seed in u64(0)..100 {
+    family = model.random_family(seed)
+    expect_as_modeled(family)
+    for name in cases_in(family) { seen.increment(name) }
+  }
+
+  for name in [
+    "a null root",
+    "both marks",
+    "a typed link into the base",
+    "a typed link in the base",
+    "a loop in the base",
+    "more shared by 4 than by 5",
+  ] {
+    expect (seen.get(name) else 0) >= 5
+  }
+}
+
+fn cases_in(family: Family) -> Set<Text> {
+  var cases = Set<Text>()
+  images = family.images()
+  Factored { base, editions } = factor(images, 2)
+  for index, edition in editions {
+    if edition.root() == null { cases.add("a null root") }
+    found = read_against(family, index, edition, base)
+    for number, link in found {
+      node = family.nodes[number]
+      if node.marks.is_writable and node.marks.has_identity { cases.add("both marks") }
+      for position, next in node.links {
+        target = found[next else continue]
+        if not layout.is_in_base(target) { continue }
+        if target == link { cases.add("a loop in the base") }
+        if family.shapes[node.shape].slot(position) is not none {
+          cases.add("a typed link {if layout.is_in_base(link) { "in" } else { "into" }} the base")
+        }
+      }
+    }
+  }
+
+  if images.size >= 5 and factor(images, 4).base.starts.size > factor(images, 5).base.starts.size {
+    cases.add("more shared by 4 than by 5")
+  }
+
+  cases
 }
