@@ -34,18 +34,16 @@ type Counterparts { links: List<Link> }
 
 pub fn check_same(original: Image, edition: Image, base: Image) fails Difference {
   require original.kind == :whole
-  claim if succeeds and rules.is_sound(original, original) {
-    rules.reads_the_same(original, edition, base)
-  }
+  proved require rules.is_sound(original, original)
+  claim never panics
+  claim if succeeds { rules.reads_the_same(original, edition, base) }
 
   if original.types != base.types { fail :types }
   counterparts = pair_up(original, edition, base)
   if not counterparts.agree(original.root(), edition.root()) { fail :root }
   check_objects(original, edition, base, counterparts)
   check_marked_stay_apart(original, counterparts)
-  proof if rules.is_sound(original, original) {
-    agreeing_pairs_read_the_same(original, edition, base, counterparts.links)
-  }
+  proof agreeing_pairs_read_the_same(original, edition, base, counterparts.links)
 }
 
 fn Counterparts.of(self, original: Link) -> Link { @links[layout.cell_of(original)] }
@@ -56,6 +54,10 @@ fn Counterparts.agree(self, original: Link, factored: Link) -> Bool {
 
 // Follows the same links in both, and pairs each object with the first that it's found opposite.
 fn pair_up(original: Image, edition: Image, base: Image) -> Counterparts {
+  proved require original.kind == :whole and rules.is_sound(original, original)
+  claim never panics
+  claim result.links.size == original.cell_count()
+
   var links = List.filled(original.cell_count(), null), pending = List<Link>()
   if original.root() != null {
     links[layout.cell_of(original.root())] = edition.root()
@@ -63,11 +65,14 @@ fn pair_up(original: Image, edition: Image, base: Image) -> Counterparts {
   }
 
   while pending.pop() is some(at) {
+    invariant every waiting in pending { rules.is_start(original, waiting) }
+
     object = original.object(at)
     counterpart = edition.follow(links[layout.cell_of(at)], base) else continue
     if counterpart.link_count() != object.link_count() { continue }
     for position in reverse 0..object.link_count() {
       (target, opposite) = (object.link(position), counterpart.link(position))
+      proof links_stay_inside(original, at, position)
       if target != null and opposite != null and links[layout.cell_of(target)] == null {
         links[layout.cell_of(target)] = opposite
         pending.push(target)
@@ -80,6 +85,9 @@ fn pair_up(original: Image, edition: Image, base: Image) -> Counterparts {
 
 fn check_objects(original: Image, edition: Image, base: Image, counterparts: Counterparts)
     fails Difference {
+  proved require original.kind == :whole and rules.is_sound(original, original)
+  proved require counterparts.links.size == original.cell_count()
+  claim never panics
   claim if succeeds { all_pairs_agree(original, edition, base, counterparts.links) }
 
   for at in original.starts {
@@ -94,12 +102,15 @@ inline fn check_pair(
   counterparts: Counterparts,
   at: u32,
 ) fails Difference {
+  proved require original.kind == :whole and rules.is_sound(original, original)
+  proved require rules.is_start(original, at)
   claim if succeeds { pair_agrees(original, edition, base, counterparts.links, at) }
 
   object = original.object(at)
   counterpart = edition.follow(counterparts.of(at), base) else fail :contents(at)
   if not object.has_contents_of(counterpart) { fail :contents(at) }
   for position in 0..object.link_count() {
+    proof links_stay_inside(original, at, position)
     if not counterparts.agree(object.link(position), counterpart.link(position)) {
       fail :link(at, position)
     }
@@ -122,6 +133,15 @@ fn check_marked_stay_apart(original: Image, counterparts: Counterparts) fails Di
     if owners.get(link) is some(earlier) { fail :merged(earlier, at) }
     owners[link] = at
   }
+}
+
+// Why following the original's links, with no further check, can't panic.
+proof fn links_stay_inside(original: Image, at: Int, position: Int) {
+  require original.kind == :whole and rules.is_sound(original, original)
+  require rules.is_start(original, at), 0 <= position < format.link_count(original.bytes, at)
+
+  spec target = format.link(original.bytes, at, position)
+  claim target == 0 or (rules.is_start(original, target) and target + 8 <= original.bytes.size)
 }
 
 // What the checks above establish, and why it's enough.

@@ -1,3 +1,4 @@
+import ./model { Family }
 import ./samples { sample }
 import ./source
 
@@ -40,4 +41,42 @@ test "types and roots have to match" {
   expect check_same(rootless, rooted, rooted) fails :root
   expect check_same(rooted, rootless, rootless) fails :root
   expect check_same(source.build("type m\nroot -"), rootless, rootless) fails :types
+}
+
+// Walks two of the model's editions side by side. Each node of the first has to meet just one node
+// of the second, with the same contents, and no two marked nodes may meet the same one.
+fn model_accepts(family: Family, original: Int, factored: Int) -> Bool {
+  var met = Map<Int, Int>(), pending = [(family.roots[original], family.roots[factored])].list()
+  while pending.pop() is some(links) {
+    if links is (none, none) { continue }
+    (some(from), some(to)) = links else return false
+    if met.put(from, to) is some(earlier) {
+      if earlier != to { return false }
+      continue
+    }
+
+    (a, b) = (family.nodes[from], family.nodes[to])
+    if (a.shape, a.marks, a.contents) != (b.shape, b.marks, b.contents) { return false }
+    if a.links.size != b.links.size { return false }
+    for position, link in a.links { pending.push((link, b.links[position])) }
+  }
+
+  marked = met.keys().filter(node => family.nodes[node].marks != layout.Marks {})
+  Set.of(marked.map(node => met[node])).size == marked.size
+}
+
+// The proof shows only that what's accepted reads the same. This also tries what has to be
+// accepted.
+test "accepts just the pairs of random editions that the model does" (seed: u64) {
+  family = model.random_family(seed)
+  images = family.images()
+  for first, original in images {
+    for second, factored in images {
+      if model_accepts(family, first, second) {
+        expect check_same(original, factored, factored) succeeds
+      } else {
+        expect check_same(original, factored, factored) fails _
+      }
+    }
+  }
 }
