@@ -65,6 +65,18 @@ test "editions have to have the same types" {
   expect factor([sample("a = n"), sample("a = n"), other], 2) fails DifferentTypes { index: 2 }
 }
 
+// `factor` checks its own result, and would panic at a wrong one.
+test "an image that's one bit away from another is factored with it, unless its types differ" {
+  good = samples.varied()
+  for forged in samples.forgeries_of(good) {
+    if forged.types == good.types {
+      expect factor([good, forged], 2) succeeds
+    } else {
+      expect factor([good, forged], 2) fails DifferentTypes { index: 1 }
+    }
+  }
+}
+
 test "a base that's too large is refused, even though each original fits" {
   editions = [`a = n "x"`, `a = n "x"`, `a = n "y"`, `a = n "y"`].map(objects => sample(objects))
   expect factor(editions, 2, max_base_size: 76).base.bytes.size == 76

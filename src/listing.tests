@@ -1,4 +1,5 @@
 import ./layout { Marks }
+import ./samples
 import ./source
 import ./writer { Writer }
 
@@ -21,6 +22,14 @@ test "a whole image is listed as the text that builds it" {
 
   whole = source.build(text)
   expect text_of(whole, whole) == text
+}
+
+test "any whole image that opens is listed as a text that builds the same bytes" {
+  forged = samples.forgeries_of(samples.varied())
+  expect forged.size > 100
+  for whole in forged {
+    expect source.build(text_of(whole, whole)).bytes == whole.bytes
+  }
 }
 
 test "an edition is listed with the part of the base that it reaches" {

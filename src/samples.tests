@@ -1,8 +1,43 @@
 // Images for the tests of several modules.
+import crc
 import ./image { Image }
 import ./source
 
 // Builds an image from objects that are separated by `; `. Their type is `n`, and the root is `a`.
 pub fn sample(objects: Str) -> Image {
   source.build("type n n...\nroot a\n" + objects.replace("; ", "\n")) catch e { panic("{e}") }
+}
+
+// Flips each bit of an image in turn and mends the checksum, and returns those that still open.
+// Plain damage never gets past the checksum, so these are what try the code that comes after it.
+pub fn forgeries_of(good: Image) -> List<Image> {
+  var forged = List<Image>()
+  for at in 8..good.bytes.size {
+    for bit in 0..8 {
+      var bytes = copy good.bytes
+      bytes[at] ^= u8(1) << bit
+      bytes.store_le32(4, crc.crc32(0, bytes[8..]))
+      forged.push(image.open_whole(bytes) catch _ { continue })
+    }
+  }
+
+  forged
+}
+
+// A small image with each part of the format.
+pub fn varied() -> Image {
+  text = """
+    type text
+    type item text *
+    type menu text item...
+    root main
+    main = menu title jog back
+    title = text "Main"
+    jog = item title last
+    back = item - main "b"
+    writable last = item - jog
+    identity lost = text
+    """
+
+  source.build(text) catch e { panic("{e}") }
 }
