@@ -1,7 +1,7 @@
 // These tests run the real main on a simulated machine.
 import server/scenarios {
   CommandResult, check_all_or_nothing, check_concurrent, read_file, read_file_bytes, run_command,
-  write_file,
+  write_file, main_host,
 }
 
 const english: [u8] = embed "../examples/en.txt"
@@ -18,6 +18,10 @@ fn with_examples(scene: fn()) {
 
     scene()
   })
+}
+
+fn make_folder(name: Str) {
+  main_host().edit_disk((edit disk) => disk.folders[name] = true)
 }
 
 fn refusal(exit_code: Int, message: Str) -> CommandResult {
@@ -107,6 +111,27 @@ test "factor replaces nothing" with scenarios {
 
 test "whatever fails, factor leaves every image or none" with scenarios {
   with_examples(() => check_all_or_nothing("factor en.img de.img -o out"))
+}
+
+test "factor fills an empty folder, with every image or none" with scenarios {
+  with_examples(() => {
+    make_folder("out")
+    check_all_or_nothing("factor en.img de.img -o out")
+  })
+}
+
+test "factor takes an empty folder, but not one that has an input in it" with scenarios {
+  with_examples(() => {
+    make_folder("empty")
+    expect run_command("factor en.img de.img -o empty").exit_code == 0
+    expect run_command("verify de.img empty/de.img -b empty/base.img") == CommandResult {}
+
+    make_folder("in")
+    expect run_command("build de.txt -o in/de.img") == CommandResult {}
+    expect run_command("factor en.img in/de.img -o in") == refusal(3, "in: it already exists")
+    expect read_file_bytes("in/de.img") == read_file_bytes("de.img")
+    expect read_file_bytes("in/base.img") is none
+  })
 }
 
 table Concurrent | arguments: Str {
