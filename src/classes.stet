@@ -27,8 +27,9 @@ pub inline fn Classes.of(self, edition: Size, offset: u32) -> u32? {
   if class == no_class { none } else { class }
 }
 
-pub fn classify(editions: [Image]) -> Classes {
-  if editions.sum(edition => edition.starts.size) >= null_class { fail TooManyObjects {} }
+// Tests pass a small `object_limit`, to reach the limit cheaply.
+pub fn classify(editions: [Image], object_limit: u32 = null_class) -> Classes {
+  if editions.sum(edition => edition.starts.size) >= object_limit { fail TooManyObjects {} }
   surveys = parallel.filled_by(editions.size, n => survey.survey(editions[n], u64(n)))
   tables = parallel.map(editions, edition => List.filled(edition.cell_count(), no_class))
 

@@ -19,6 +19,12 @@ test "marked objects are never equal, and nor is what leads to different ones" {
   expect class_count([objects]) == 3 and class_count([objects, objects]) == 6
 }
 
+test "there have to be fewer objects than the limit, in all the editions together" {
+  editions = [sample(`a = n b; b = n`), sample(`a = n`)]
+  expect classify(editions, object_limit: 4).count == 2
+  expect classify(editions, object_limit: 3) fails TooManyObjects {}
+}
+
 test "agrees with the model on which objects are equal" (seed: u64) {
   family = model.random_family(seed)
   images = family.images()
