@@ -31,7 +31,7 @@ pub fn factor(
   max_base_size: Size = layout.max_image_size,
 ) -> Factored fails DifferentTypes | TooManyObjects | TooLarge {
   require originals.size > 0, every original in originals { original.kind == :whole }
-  proved require every original in originals { rules.is_sound(original, original) }
+  proved require every original in originals { rules.is_whole(original) }
   claim if succeeds { keeps_the_rules(originals, result) }
 
   if originals.find_where(original => original.types != originals[0].types) is some(index) {
@@ -47,7 +47,7 @@ pub fn factor(
 
 fn read_all_back(originals: [Image], packed: [List<u8>], take base: Image) -> Factored {
   proved require rules.is_base(base)
-  proved require every original in originals { rules.is_sound(original, original) }
+  proved require every original in originals { rules.is_whole(original) }
   claim keeps_the_rules(originals, result)
 
   editions = parallel.filled_by(originals.size, n => read_back(originals[n], packed[n], base))
@@ -56,7 +56,7 @@ fn read_all_back(originals: [Image], packed: [List<u8>], take base: Image) -> Fa
 
 fn read_back(original: Image, take bytes: List<u8>, base: Image) -> Image {
   require original.kind == :whole
-  proved require rules.is_sound(original, original)
+  proved require rules.is_whole(original)
   claim rules.stands_for(original, result, base)
 
   edition = image.open_edition(bytes, base) catch damage {

@@ -78,15 +78,19 @@ fn load(file: cli.File, open: fn(take List<u8>) -> Image fails Damage) -> Image 
 }
 
 fn load_whole(file: cli.File) -> Image {
-  claim if succeeds { came_from(result, file) and rules.is_whole(result) }
+  claim if succeeds { rules.is_whole(result) }
+  claim if succeeds { came_from(result, file) }
 
   load(file, image.open_whole)
 }
 
 fn load_originals(files: [cli.File]) -> List<Image> {
   claim if succeeds {
-    result.size == files.size
-      and every n in 0..files.size { came_from(result[n], files[n]) and rules.is_whole(result[n]) }
+    every original in result { rules.is_whole(original) }
+  }
+
+  claim if succeeds {
+    result.size == files.size and every n in 0..files.size { came_from(result[n], files[n]) }
   }
 
   cores.map(files, file => load_whole(file))

@@ -73,10 +73,12 @@ pub spec fn is_sound(image: Image, base: Image) -> Bool {
 
 // All that FORMAT.md asks of each kind of image, beyond what the claims on Image say of every one.
 pub spec fn is_whole(image: Image) -> Bool {
+  opaque
   image.kind == :whole and named_base(image.bytes) == 0 and is_sound(image, image)
 }
 
 pub spec fn is_base(image: Image) -> Bool {
+  opaque
   image.kind == :base
     and named_base(image.bytes) == 0
     and root(image) == 0
