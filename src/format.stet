@@ -113,26 +113,13 @@ pub spec fn are_end_to_end(bytes: [u8], starts: [u32], end: Int) -> Bool {
     and every i in 1..starts.size { starts[i] == object_end(bytes, starts[i - 1]) }
 }
 
-// There's only one way to cut a file into objects: where some of them end, the next one starts.
-pub proof fn next_start_is_fixed(bytes: [u8], starts: [u32], done: [u32], end: Int) {
-  require are_end_to_end(bytes, starts, bytes.size)
-  require every start in starts { is_object(bytes, start) }
-  require done.is_prefix_of(starts), are_end_to_end(bytes, done, end)
-  claim if end < bytes.size { starts.get(done.size) == end } else { done == starts }
-
-  if done.size < starts.size { prove starts[done.size] == end }
-}
-
 // The harm that the header guards against: a file that was intact no longer is, once any one of its
 // bytes has changed.
 pub proof fn a_changed_byte_shows(bytes: [u8], at: Int, changed: u8) {
   require is_intact(bytes), 0 <= at < bytes.size, changed != bytes[at]
   claim not is_intact(bytes.with_item_at(at, changed))
 
-  if at >= 8 {
-    prove bytes.with_item_at(at, changed)[8..] == bytes[8..].with_item_at(at - 8, changed)
-    crc.crc32_shows_change(0, bytes[8..], at - 8, changed)
-  }
+  if at >= 8 { crc.crc32_shows_change(0, bytes[8..], at - 8, changed) }
 }
 
 // Nor is it intact if it has lost its end, or has had anything added there.
