@@ -108,6 +108,11 @@ fn factor_files(files: Files, options: Factor) {
     last factor.factor returned checked and identical(saved, checked)
   }
 
+  // It goes to the folder that was named, with a name for every edition.
+  claim before save_all(folder, saved_names, _) {
+    identical(folder, options.out) and saved_names.size == files.size
+  }
+
   claim if succeeds { save_all returned _ }
 
   names = edition_names(files)
@@ -133,6 +138,8 @@ fn factor_files(files: Files, options: Factor) {
 
 // Each edition keeps its original's file name, so those have to be distinct.
 fn edition_names(files: [cli.File]) -> List<Text> {
+  claim if succeeds { result.size == files.size }
+
   var names = Set<Text>()
   for file in files {
     name = file.text().split('/').last() else panic("a split has at least one part")
@@ -147,7 +154,9 @@ fn edition_names(files: [cli.File]) -> List<Text> {
 // The folder appears whole or not at all, so a base is never beside another run's editions.
 fn save_all(folder: cli.File, names: [Text], factored: Factored) {
   // Nothing that's there already is replaced, so no input is.
-  claim before file_trees.save_tree_with(_, options, _) { not options.replace_target }
+  claim before file_trees.save_tree_with(path, options, _) {
+    identical(path, folder.path()) and not options.replace_target
+  }
 
   // Each image is added under its own name, and none is left out.
   claim if succeeds { add_image.calls.size == names.size + 1 }
