@@ -7,6 +7,8 @@
   total. `--min-editions` raises that, for a pendant that carries the base and only one edition.
 - **May a marked object be shared if every edition has one like it?** No: "never merged" is taken to
   hold between editions as well as within one. So whatever leads to it stays out of the base too.
+- **Is a CRC-32 enough to tell damage, or the wrong base?** It's taken to be, since the spec names no
+  attacker. About one in 4 billion accidents would get past it, and so would any forgery.
 
 ## Rules that must always hold
 1. Each edition reads exactly as it did before: the same links, followed from its root, lead to the
@@ -26,7 +28,10 @@
 - Several uses in one edition count as one toward `--min-editions`, and unreachable objects count as
   none. With fewer editions than that number, the base has the types and no objects.
 - The same images, in the same order, always give the same bytes.
-- An input can't be named base.img, and no two can have the same file name.
+- An input can't be named base.img or have a control character in its file name, and no two can have
+  the same file name.
+- `factor` prints its table after saving. If that can't be printed it exits with 3, and the complete
+  folder stays.
 - `verify` wants each of the original's objects to have just one counterpart. So it refuses an edition
   that has two copies where the original had one, even of an unmarked object. `factor` never makes one.
 - `build` replaces the file that `--out` names, unless that's the source.
