@@ -79,6 +79,26 @@ test "factor writes the base and the editions, and says how large they are" with
   })
 }
 
+test "another release's base is refused, even if its records end in a CRC-32" with scenarios {
+  with_examples(() => {
+    // The last four bytes of each are zlib.crc32 of the rest.
+    for (release, record) in [
+      ("old", `max_speed=0250\x6b\x61\x59\xc5`),
+      ("new", `max_speed=2000\xcb\x89\xa3\x11`),
+    ] {
+      for name in ["en", "de"] {
+        write_file("x.txt", "type n *...\nroot a\na = n b \"{name}\"\nb = n \"{record}\"")
+        expect run_command("build x.txt -o {name}.img") == CommandResult {}
+      }
+
+      expect run_command("factor en.img de.img -o {release}").exit_code == 0
+    }
+
+    expect run_command("show old/en.img -b new/base.img")
+      == refusal(1, "old/en.img: this edition was made for another base")
+  })
+}
+
 test "factor says what's wrong, and writes nothing" with scenarios {
   with_examples(() => {
     write_file("other.txt", "type text\nroot -\n")
