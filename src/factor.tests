@@ -1,4 +1,7 @@
+import crc
+import random
 import ./model { Family }
+import ./quoting
 import ./samples { sample }
 import ./source
 
@@ -81,6 +84,46 @@ test "a base that's too large is refused, even though each original fits" {
   editions = [`a = n "x"`, `a = n "x"`, `a = n "y"`, `a = n "y"`].map(objects => sample(objects))
   expect factor(editions, 2, max_base_size: 76).base.bytes.size == 76
   expect factor(editions, 2, max_base_size: 75) fails TooLarge {}
+}
+
+// Flips some bits in a record of five bytes or more. Half of the changes are multiples of the
+// CRC-32's polynomial, which are just the ones that it can't see, wherever they fall in a file.
+fn change_record(edit rng: random.Rng, edit record: List<u8>) {
+  var flips = List.filled_by(1 + rng.below(record.size - 4), _ => u8(rng.below(256)))
+  flips[0] = u8(1 + rng.below(255))
+  if rng.below(2) == 0 {
+    flips.put_le32(crc.crc32(0, flips) ^ crc.crc32(0, List.filled(flips.size, u8(0))))
+  }
+
+  at = rng.below(record.size - flips.size + 1)
+  for index, bits in flips { record[at + index] ^= bits }
+}
+
+// Two editions that share all of these records.
+fn release_of(records: [List<u8>]) -> Factored {
+  var objects = "a = n", shared = ""
+  for index, record in records {
+    objects.add(" r{index}")
+    shared.add("\nr{index} = n {quoting.quote(record)}")
+  }
+
+  texts = ["en", "de"].map(name => "type n n...\nroot a\n{objects} \"{name}\"{shared}")
+  factor(texts.map(text => source.build(text)), 2)
+}
+
+test "an edition opens with its own base, and not with one whose records differ" (seed: u64) {
+  var rng = random.new(seed)
+  var records = List.filled_by(1 + rng.below(3), _ => {
+    List.filled_by(5 + rng.below(60), _ => u8(rng.below(256)))
+  })
+
+  before = release_of(records)
+  for edit record in records { change_record(edit rng, edit record) }
+  after = release_of(records)
+  for edition in before.editions {
+    expect image.open_edition(edition.bytes, before.base) succeeds
+    expect image.open_edition(edition.bytes, after.base) fails :wrong_base
+  }
 }
 
 // Reads an edition against the model's nodes, without the program's own comparison. Returns where
