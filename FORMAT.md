@@ -17,8 +17,13 @@ An image is a header, a type table, and then objects, end to end. It's one of th
 | 10 | 2 | the kind: 0 for whole, 1 for a base, 2 for an edition |
 | 12 | 4 | the image's size |
 | 16 | 4 | the root: a link to an object of any type |
-| 20 | 4 | in an edition, its base's CRC-32, and otherwise 0 |
+| 20 | 4 | in an edition, its base's CRC-32; in a base, its fingerprint; in a whole image, 0 |
 | 24 | 4 | where the type table ends and the objects start |
+
+A base's fingerprint is the XXH32, with a seed of 0, of everything after it. It may be 0 instead, for
+none, but `factor` always writes it. Without it, two bases have the same CRC-32 if they differ only
+in records that end in a CRC-32 of their own. A reader that matches an edition to its base only has
+to compare the edition's word at 20 with the base's at 4.
 
 ## Objects
 | Bytes | Holds |

@@ -8,7 +8,12 @@
 - **May a marked object be shared if every edition has one like it?** No: "never merged" is taken to
   hold between editions as well as within one. So whatever leads to it stays out of the base too.
 - **Is a CRC-32 enough to tell damage, or the wrong base?** It's taken to be, since the spec names no
-  attacker. About one in 4 billion accidents would get past it, and so would any forgery.
+  attacker. Any forgery gets past it, and about one random accident in 4 billion. So does every swap
+  of a record that ends in its own CRC-32 for another of the same size, as after half an update. A
+  base's fingerprint catches that, but whole images and editions have none. Closing the gap for them
+  would take a second version of the format, with another checksum.
+- **Should a base with no fingerprint be refused?** It opens, so that sets already in use keep working.
+  But two of those can be mistaken for each other in that way, until they're factored again.
 
 ## Rules that must always hold
 1. Each edition reads exactly as it did before: the same links, followed from its root, lead to the

@@ -1,6 +1,7 @@
 // FORMAT.md's layout of one file, for claims to refer to. The numbers are written out again, and
 // not taken from layout.stet, so that a slip there can't change both the code and what judges it.
 import crc
+import xxh
 import ./layout { Kind }
 import ./schema { ObjectType }
 
@@ -27,6 +28,11 @@ pub spec fn is_intact(bytes: [u8]) -> Bool {
     and bytes.load_le16(8) == 1
     and word(bytes, 12) == bytes.size
     and checksum(bytes) == crc.crc32_of(0, bytes[8..])
+}
+
+// A base has either no fingerprint, or that of its contents.
+pub spec fn fingerprint_fits(bytes: [u8]) -> Bool {
+  bytes.size >= 28 and (word(bytes, 20) == 0 or word(bytes, 20) == xxh.xxh32_spec(bytes[24..], 0))
 }
 
 pub spec fn has_kind(bytes: [u8], kind: Kind) -> Bool {

@@ -34,6 +34,7 @@ pub type Damage =
   | unknown_version
   | wrong_size
   | wrong_checksum
+  | wrong_fingerprint
   | bad_header
   | bad_types
   | wrong_kind(found: Kind, wanted: Kind)
@@ -51,6 +52,7 @@ Damage is Shown {
       :unknown_version => "the image is in an unknown version of the format"
       :wrong_size => "the file's size isn't the one in its header"
       :wrong_checksum => "the checksum is wrong, so the image is damaged"
+      :wrong_fingerprint => "the fingerprint is wrong, so the base is damaged"
       :bad_header => "the header is malformed"
       :bad_types => "the type table is malformed"
       :wrong_kind(found, wanted) => "this is {found.description}, not {wanted.description}"
@@ -94,7 +96,9 @@ pub fn open_base(take bytes: List<u8>) -> Image fails Damage {
   }
 
   base = frame(bytes, :base)
-  if base.base_checksum() != 0 or base.root() != layout.null { fail :bad_header }
+  if base.root() != layout.null { fail :bad_header }
+  fingerprint = base.bytes.load_le32(layout.fingerprint_at)
+  if fingerprint != 0 and fingerprint != layout.fingerprint(base.bytes) { fail :wrong_fingerprint }
   check_links(base, base)
   base
 }

@@ -76,10 +76,22 @@ test "every bit of an edition's record of its base has to match" {
   expect open_edition(patched(good, at, good[at] ^ (u8(1) << bit)), base) fails :wrong_base
 }
 
-test "neither a base nor a whole image names a base" {
+test "a whole image names no base" {
   (at, byte) = (each(20..24), each(u8(1), 128))
-  expect open_base(patched(sample(:base, 69), at, byte)) fails :bad_header
   expect open_whole(patched(sample(:whole, 68), at, byte)) fails :bad_header
+}
+
+test "a base's fingerprint has to fit its contents" {
+  good = sample(:base, 69)
+  (at, bit) = (each(20, 21, 22, 23, 76, 96), each(0..8))
+  expect open_base(patched(good, at, good[at] ^ (u8(1) << bit))) fails :wrong_fingerprint
+}
+
+test "a base may have no fingerprint" {
+  var bytes = sample(:base, 69)
+  for at in 20..24 { bytes = patched(bytes, at, 0) }
+  base = open_base(bytes)
+  expect open_edition(edition_of(base, 69), base) succeeds
 }
 
 test "an edition has no types of its own, even if they're its base's" {

@@ -1,4 +1,5 @@
 // Where things are in an image's bytes (FORMAT.md), and how to read one object in place.
+import xxh
 
 must not panic
 
@@ -11,7 +12,8 @@ pub const version_at = 8
 pub const kind_at = 10
 pub const size_at = 12
 pub const root_at = 16
-pub const base_checksum_at = 20
+pub const base_checksum_at = 20  // In an edition.
+pub const fingerprint_at = 20    // In a base.
 pub const objects_at = 24
 pub const header_size = 28
 
@@ -20,6 +22,14 @@ pub const max_links = 0xF_FFFF
 
 // An object's links come after this many bytes.
 pub const head_size = 8
+
+// A CRC-32 can't see a change to a record that ends in a CRC-32 of its own. So a base's checksum
+// also covers this hash of its contents, which makes it differ from every other base's.
+pub fn fingerprint(base: [u8]) -> u32 {
+  require base.size >= header_size
+
+  xxh.xxh32(base[objects_at..])
+}
 
 pub table Kind | code: u16 | description: Str {
   whole        | 0         | "a whole image"

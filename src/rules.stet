@@ -80,7 +80,7 @@ pub spec fn is_whole(image: Image) -> Bool {
 pub spec fn is_base(image: Image) -> Bool {
   opaque
   image.kind == :base
-    and named_base(image.bytes) == 0
+    and format.fingerprint_fits(image.bytes)
     and root(image) == 0
     and is_sound(image, image)
 }

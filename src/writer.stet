@@ -9,7 +9,7 @@ TooLarge is Shown {
   fn text(self) -> LogLine { "an image has to be smaller than 4 GiB" }
 }
 
-pub type Writer { bytes: List<u8>, max_size: Size }
+pub type Writer { kind: Kind, bytes: List<u8>, max_size: Size }
 
 // Tests pass a small `max_size`, to reach the limit cheaply.
 pub fn Writer.new(
@@ -23,7 +23,7 @@ pub fn Writer.new(
   bytes.store_le16(layout.kind_at, kind.code)
   bytes.extend(schema.encode(types) else fail TooLarge {})
   bytes.store_le32(layout.objects_at, u32.of(bytes.size) else fail TooLarge {})
-  Writer { bytes, max_size }
+  Writer { kind, bytes, max_size }
 }
 
 // Where the next object will start.
@@ -60,7 +60,12 @@ pub fn Writer.finish(take self, root: Link, base_checksum: u32 = 0) -> List<u8> 
   var bytes = take @bytes
   bytes.store_le32(layout.size_at, u32.of(bytes.size) else fail TooLarge {})
   bytes.store_le32(layout.root_at, root)
-  bytes.store_le32(layout.base_checksum_at, base_checksum)
+  if @kind == :base {
+    bytes.store_le32(layout.fingerprint_at, layout.fingerprint(bytes))
+  } else {
+    bytes.store_le32(layout.base_checksum_at, base_checksum)
+  }
+
   bytes.store_le32(layout.checksum_at, crc.crc32(0, bytes[layout.version_at..]))
   bytes
 }
