@@ -34,3 +34,15 @@ test "a long chain needs no deep stack, and its hashes don't repeat" {
   reached = survey(sample("a = n o0; {chain}; o20000 = n"), 0)
   expect Set.of(reached.map(entry => entry.hash)).size == 20_002
 }
+
+test "what leads to a marked object hashes differently in each edition" {
+  names = List.filled_by(50, n => "item{n}").join(" ")
+  objects = List.filled_by(50, n => "item{n} = n setting{n}; writable setting{n} = n").join("; ")
+  edition = sample("a = n {names}; {objects}")
+  var hashes = Set<u32>()
+  for seed in u64(0)..50 {
+    hashes.extend(survey(edition, seed).map(entry => entry.hash))
+  }
+
+  expect hashes.size == 50 * edition.starts.size
+}
