@@ -30,7 +30,7 @@ pub inline fn Classes.of(self, edition: Size, offset: u32) -> u32? {
 // Tests pass a small `object_limit`, to reach the limit cheaply.
 pub fn classify(editions: [Image], object_limit: u32 = null_class) -> Classes {
   if editions.sum(edition => edition.starts.size) >= object_limit { fail TooManyObjects {} }
-  surveys = parallel.filled_by(editions.size, n => survey.survey(editions[n], u64(n)))
+  surveys = survey.survey_all(editions)
   tables = parallel.map(editions, edition => List.filled(edition.cell_count(), no_class))
 
   var classes = Classes { count: 0, tables }

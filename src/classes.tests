@@ -53,6 +53,18 @@ test "the classes don't depend on the hashes" (seed: u64) {
   expect classes == classify(images)
 }
 
+// A lookup compares an object with every group that has its hash, so this is what keeps it quick.
+// Chance alone gives these few thousand hashes three repeats less than once in a billion runs.
+test "groups almost never share a hash, however many editions there are" (seed: u64) {
+  images = model.random_family(seed).images().repeat(40)
+  surveys = survey.survey_all(images)
+  hashes = Set.of(surveys.flat_map(reached => reached.map(entry => entry.hash)))
+  tables = images.map(edition => List.filled(edition.cell_count(), no_class))
+  var classes = Classes { count: 0, tables }
+  cyclic = classes.settle_acyclic(images, surveys)
+  expect classes.count + cyclic.lookalikes.block_count - hashes.size < 3
+}
+
 test "the table grows, even after a long run of marked objects" {
   names = List.filled_by(500, n => "m{n} t{n}").join(" ")
   objects = List.filled_by(500, n => "writable m{n} = n t{n}; t{n} = n \"{n}\"").join("; ")

@@ -1,5 +1,6 @@
 // The first look at an edition: which objects its root leads to, which of those lead to a cycle,
 // and a hash of each. It needs nothing from the other editions, so they're surveyed side by side.
+import parallel
 import xxh
 import ./image { Image }
 import ./layout { Link, Object, null }
@@ -10,6 +11,10 @@ pub type Nature = marked | acyclic | cyclic
 
 // Equal objects have the same nature and the same hash.
 pub data Reached { offset: u32, hash: u32, nature: Nature }
+
+pub fn survey_all(editions: [Image]) -> List<List<Reached>> {
+  parallel.filled_by(editions.size, n => survey(editions[n], u64(n)))
+}
 
 // Lists the objects that the root leads to. An unmarked one comes after all the marked and acyclic
 // objects that it links to. Give each edition its own `seed`, to scatter their marked objects.
