@@ -55,7 +55,7 @@ type Step { offset: u32, next_position: u32 = 0 }
 inline fn Walk.enter(edit self, edition: Image, link: Link) {
   if link == null or @states[layout.cell_of(link)] != unseen { return }
   if edition.object(link).is_marked() {
-    @record(link, mix(@seed << 32, link), :marked)
+    @record(link, mix(0, (@seed << 32) | link), :marked)
     @marked_to_explore.push(link)
   } else {
     @states[layout.cell_of(link)] = on_path_or_cyclic
