@@ -21,3 +21,15 @@ mkdir rebuilt
 "$PROGRAM" build ja.txt -o rebuilt/ja.img
 "$PROGRAM" factor en.img de.img rebuilt/ja.img -o again
 diff -r out again
+
+# A file that's too large to be an image is refused as that. This one takes no room on the disk.
+dd if=/dev/null of=disk.img bs=1048576 seek=4096 2> /dev/null
+echo "editions: disk.img: an image has to be smaller than 4 GiB" > expected
+for command in "show disk.img" "factor en.img disk.img -o no" "verify en.img out/en.img -b disk.img"
+do
+  status=0
+  "$PROGRAM" $command 2> message || status=$?
+  diff expected message
+  [ $status = 1 ]
+done
+rm disk.img
