@@ -8,6 +8,7 @@ import ./classes { TooManyObjects }
 import ./compare
 import ./factor { DifferentTypes, Factored, Threshold }
 import ./image { Damage, Image }
+import ./layout
 import ./listing
 import ./rules
 import ./source
@@ -63,18 +64,28 @@ fn file_failure(trouble: Trouble, error: io.Error) -> Failure {
   Failure { trouble, message: "{error.unquoted()}" }
 }
 
-fn read(file: cli.File) -> List<u8> {
+fn read_source(file: cli.File) -> List<u8> {
   io.reader(file.path()).read_all() catch e { fail file_failure(:unreadable, e) }
+}
+
+// Reads no more than an image can hold, and none of a file that's known to be larger.
+fn read_image(file: cli.File) -> List<u8> {
+  too_large = bad_input(file, "{TooLarge {}}")
+  reader = io.reader(file.path()) catch e { fail file_failure(:unreadable, e) }
+  if reader.size() is some(size) and size > layout.max_image_size { fail too_large }
+  reader.read_all(layout.max_image_size) catch e {
+    fail if e.reason is :too_large { too_large } else { file_failure(:unreadable, e) }
+  }
 }
 
 // The image is what a read of this file returned.
 spec fn came_from(image: Image, file: cli.File) -> Bool {
-  any read(from) returned bytes { identical(from, file) and bytes == image.bytes }
+  any read_image(from) returned bytes { identical(from, file) and bytes == image.bytes }
 }
 
 // Reads a file, and opens it as one kind of image.
 fn load(file: cli.File, open: fn(take List<u8>) -> Image fails Damage) -> Image {
-  open(read(file)) catch Damage(damage) { fail bad_input(file, "{damage}") }
+  open(read_image(file)) catch Damage(damage) { fail bad_input(file, "{damage}") }
 }
 
 fn load_whole(file: cli.File) -> Image {
@@ -219,7 +230,7 @@ fn build(file: cli.File, out: cli.File) {
     }
   }
 
-  contents = read(file)
+  contents = read_source(file)
   text = contents.utf8() else fail bad_input(file, "this isn't UTF-8 text")
   built = source.build(text) catch e {
     fail match e {

@@ -3,7 +3,7 @@ import crc
 import ./layout { Kind, Link, Marks, Object, TypeNumber }
 import ./schema { ObjectType }
 
-pub type TooLarge {}
+pub data TooLarge {}
 
 TooLarge is Shown {
   fn text(self) -> LogLine { "an image has to be smaller than 4 GiB" }
