@@ -117,6 +117,14 @@ test "factor says what's wrong, and writes nothing" with scenarios {
   })
 }
 
+test "an input with a control character in its name is the one that's blamed" with scenarios {
+  with_examples(() => {
+    expect run_command("build de.txt -o 'de.img\r'") == CommandResult {}
+    expect run_command("factor en.img 'de.img\r' -o out")
+      == refusal(2, `an edition can't be named de.img\r`)
+  })
+}
+
 test "factor replaces nothing" with scenarios {
   with_examples(() => {
     expect run_command("factor en.img de.img -o out").exit_code == 0
