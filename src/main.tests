@@ -1,4 +1,5 @@
 // These tests run the real main on a simulated machine.
+import shlex
 import server/scenarios {
   CommandResult, check_all_or_nothing, check_concurrent, read_file, read_file_bytes, run_command,
   write_file, main_host,
@@ -122,6 +123,33 @@ test "an input with a control character in its name is the one that's blamed" wi
     expect run_command("build de.txt -o 'de.img\r'") == CommandResult {}
     expect run_command("factor en.img 'de.img\r' -o out")
       == refusal(2, `an edition can't be named de.img\r`)
+  })
+}
+
+table NameStart | text: Str {
+  plain         | "de"
+  hidden        | "."
+  dashed        | "-"
+  unfinished    | ".partial-tree-of-out"
+}
+
+test "an edition keeps its file's name, or the name is refused as a wrong command line" (
+  start: NameStart,
+  rest: Text,
+) with scenarios {
+  // No file's name has a slash or a zero byte, or more than 255 bytes.
+  name = "{start.text}{rest.replace("/", "").replace("\0", "").first_bytes(200)}.img"
+  with_examples(() => {
+    make_folder("in")
+    write_file("in/{name}", read_file_bytes("de.img") else panic("it was just built"))
+    result = run_command(shlex.join(["factor", "en.img", "in/{name}", "-o", "out"]))
+    if name.has_controls() or start is :unfinished {
+      expect result.exit_code == 2 and result.stderr.contains("an edition can't be named")
+    } else {
+      expect result.exit_code == 0
+      expect run_command(shlex.join(["verify", "de.img", "out/{name}", "-b", "out/base.img"]))
+        == CommandResult {}
+    }
   })
 }
 
