@@ -33,8 +33,8 @@
 - Several uses in one edition count as one toward `--min-editions`, and unreachable objects count as
   none. With fewer editions than that number, the base has the types and no objects.
 - The same images, in the same order, always give the same bytes.
-- An input can't be named base.img or have a control character in its file name, and no two can have
-  the same file name.
+- An input's file name can't be base.img, have a control character, or be that of an unfinished save,
+  such as .partial-tree-of-out. No two can have the same file name. All of these exit with 2.
 - `factor` prints its table after saving. If that can't be printed it exits with 3, and the complete
   folder stays.
 - `verify` wants each of the original's objects to have just one counterpart. So it refuses an edition

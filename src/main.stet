@@ -147,13 +147,17 @@ fn factor_files(files: Files, options: Factor) {
   print(summary.table_of(names, originals, factored))
 }
 
-// Each edition keeps its original's file name, so those have to be distinct.
+// Each edition keeps its original's file name, so those have to be distinct, and fit to save.
 fn edition_names(files: [cli.File]) -> List<Text> {
   claim if succeeds { result.size == files.size }
 
   var names = Set<Text>()
   for file in files {
     name = file.text().split('/').last() else panic("a split has at least one part")
+    if name.has_controls() or file_trees.is_unfinished(name) {
+      fail Failure { trouble: :bad_usage, message: "an edition can't be named {name}" }
+    }
+
     if name == base_name or not names.add(name) {
       fail Failure { trouble: :bad_usage, message: "two outputs would both be named {name}" }
     }

@@ -122,7 +122,7 @@ test "an input with a control character in its name is the one that's blamed" wi
   with_examples(() => {
     expect run_command("build de.txt -o 'de.img\r'") == CommandResult {}
     expect run_command("factor en.img 'de.img\r' -o out")
-      == refusal(2, `an edition can't be named de.img\r`)
+      == refusal(2, `an edition can't be named de.img\x0d`)
   })
 }
 
