@@ -173,6 +173,8 @@ fn save_all(folder: cli.File, names: [Text], factored: Factored) {
     identical(path, folder.path()) and not options.replace_target
   }
 
+  claim if succeeds { file_trees.save_tree_with returned _ }
+
   // Each image is added under its own name, and none is left out.
   claim if succeeds { add_image.calls.size == names.size + 1 }
   claim before add_image(_, name, added) {
@@ -234,6 +236,8 @@ fn build(file: cli.File, out: cli.File) {
     }
   }
 
+  claim if succeeds { io.save returned _ }
+
   contents = read_source(file)
   text = contents.utf8() else fail bad_input(file, "this isn't UTF-8 text")
   built = source.build(text) catch e {
@@ -284,6 +288,8 @@ fn run(command: Command) fails Failure {
   ]
   claim before file_trees.save_tree_with(_, _, _) { command is :factor(_, _) }
   claim before io.save(_, _, _) { command is :build(_, _) }
+  claim if succeeds and command is :factor(_, _) { file_trees.save_tree_with returned _ }
+  claim if succeeds and command is :build(_, _) { io.save returned _ }
   claim if succeeds and command is :verify(original, edition, options) {
     are_verified(original, edition, options.base)
   }

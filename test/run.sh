@@ -33,3 +33,13 @@ do
   [ $status = 1 ]
 done
 rm disk.img
+
+# Output that's lost is a failure, though the folder has been saved by then.
+if [ -c /dev/full ]; then
+  for command in "show en.img" "factor en.img de.img ja.img -o saved"; do
+    status=0
+    "$PROGRAM" $command > /dev/full 2> message || status=$?
+    [ $status = 3 ]
+  done
+  diff -r out saved
+fi
