@@ -14,6 +14,12 @@
   would take a second version of the format, with another checksum.
 - **Should a base with no fingerprint be refused?** It opens, so that sets already in use keep working.
   But two of those can be mistaken for each other in that way, until they're factored again.
+- **Will `verify` be given editions that other tools made?** It's taken not to be. It wants each of the
+  original's objects to have just one counterpart, so it refuses an edition that has two copies of an
+  unmarked one, though that reads the same. `factor` never makes such an edition.
+- **Does `factor` have to fill an empty folder in place?** It's taken not to. It swaps a new folder in,
+  so that the images appear all at once. So `--out` can't be `.` or a link, and an empty folder loses
+  its group and its access list. Filling it in place would let a kill leave half a set.
 
 ## Rules that must always hold
 1. Each edition reads exactly as it did before: the same links, followed from its root, lead to the
@@ -37,8 +43,6 @@
   such as .partial-tree-of-out. No two can have the same file name. All of these exit with 2.
 - `factor` prints its table after saving. If that can't be printed it exits with 3, and the complete
   folder stays.
-- `verify` wants each of the original's objects to have just one counterpart. So it refuses an edition
-  that has two copies where the original had one, even of an unmarked object. `factor` never makes one.
 - `build` replaces the file that `--out` names, unless that's the source.
 - A killed `factor` may leave a folder named .partial-tree-of-FOLDER, which the next run removes.
 - One run takes fewer than 2^32 - 2 objects in all, and fails if the base would reach 4 GiB.
