@@ -1,25 +1,7 @@
 # Notes
 
 ## Open questions about the spec
-- **What is an image?** The spec gives no format, so this project defines one (FORMAT.md), and a text
-  form to build images from. A pendant with a format of its own would need a converter.
-- **How widely used is "widely used"?** By two editions or more, which makes the files smallest in
-  total. `--min-editions` raises that, for a pendant that carries the base and only one edition.
-- **May a marked object be shared if every edition has one like it?** No: "never merged" is taken to
-  hold between editions as well as within one. So whatever leads to it stays out of the base too.
-- **Is a CRC-32 enough to tell damage, or the wrong base?** It's taken to be, since the spec names no
-  attacker. Any forgery gets past it, and about one random accident in 4 billion. So does every swap
-  of a record that ends in its own CRC-32 for another of the same size, as after half an update. A
-  base's fingerprint catches that, but whole images and editions have none. Closing the gap for them
-  would take a second version of the format, with another checksum.
-- **Should a base with no fingerprint be refused?** It opens, so that sets already in use keep working.
-  But two of those can be mistaken for each other in that way, until they're factored again.
-- **Will `verify` be given editions that other tools made?** It's taken not to be. It wants each of the
-  original's objects to have just one counterpart, so it refuses an edition that has two copies of an
-  unmarked one, though that reads the same. `factor` never makes such an edition.
-- **Does `factor` have to fill an empty folder in place?** It's taken not to. It swaps a new folder in,
-  so that the images appear all at once. So `--out` can't be `.` or a link, and an empty folder loses
-  its group and its access list. Filling it in place would let a kill leave half a set.
+None.
 
 ## Rules that must always hold
 1. Each edition reads exactly as it did before: the same links, followed from its root, lead to the
@@ -28,21 +10,47 @@
 3. A writable or identity-sensitive object is never merged with another, never split in two, and
    never put in the base.
 4. Every link that's written lands on the start of an object of the right type.
-5. Equal objects are found even when they're on cycles, and each one that enough editions use is
-   stored just once, in the base.
-6. A damaged image, or an edition with the wrong base, is refused and never misread.
+5. Equal objects are found even when they're on cycles. In a new base, each one that enough editions
+   use is stored just once, and in none of the editions.
+6. A damaged image, or an edition with the wrong base, is refused and never misread, within the
+   CRC-32's limit (below).
 7. A run that fails or is killed leaves no half-written set of images, and harms no input.
+8. A kept base never changes by a byte, so every edition that shipped with it still works.
+9. An edition made for a kept base holds nothing that the base has an equal of. It holds everything
+   else that its root leads to, once, however many inputs use it.
+10. That edition's bytes depend only on its original and the base, never on the other inputs or their
+    order. An unchanged original gives the very edition that shipped.
 
 ## Other rules
+- The format is our own (FORMAT.md), and there's no second version of it.
+- "Widely used" means by two editions or more, unless `--min-editions` raises that.
+- A marked object is never shared, even if every edition has one like it. Nor is what leads to it.
+- Damage and the wrong base are told by a CRC-32, which has a limit. Any forgery gets past it, and
+  about one random accident in 4 billion. So does every swap of a record that ends in its own CRC-32
+  for another of the same size, as after half an update. A base's fingerprint catches that swap, but
+  whole images and editions have none.
+- A base with no fingerprint opens, and `--keep` gives it none. Two of those can be mistaken for each
+  other by such a swap.
+- `verify` may refuse an edition that has two copies of an unmarked object, though it reads the same.
+  `factor` never makes one.
+- An empty output folder is swapped, not filled. So `--out` can't be `.` or a link, and the folder
+  loses its group and its access list.
 - A null link is allowed in any slot, and as the root.
 - Equal objects inside one edition are merged too, so only a marked object's address means anything.
 - Several uses in one edition count as one toward `--min-editions`, and unreachable objects count as
   none. With fewer editions than that number, the base has the types and no objects.
 - The same images, in the same order, always give the same bytes.
 - An input's file name can't be base.img, have a control character, or be that of an unfinished save,
-  such as .partial-tree-of-out. No two can have the same file name. All of these exit with 2.
+  such as .partial-tree-of-out. No two can have the same file name. All of these exit with 2, before
+  any file is read, so an input named base.img does even if it's a base. A kept base may have any name.
 - `factor` prints its table after saving. If that can't be printed it exits with 3, and the complete
   folder stays.
 - `build` replaces the file that `--out` names, unless that's the source.
 - A killed `factor` may leave a folder named .partial-tree-of-FOLDER, which the next run removes.
-- One run takes fewer than 2^32 - 2 objects in all, and fails if the base would reach 4 GiB.
+- One run takes fewer than 2^32 - 2 objects in all, counting a kept base's, and fails if a new base
+  would reach 4 GiB. The total that `--keep` prints for a new base ignores that limit.
+- With `--keep`, an input that's an edition only has to open with the base. It's copied even if
+  another tool gave it unreachable objects, second copies, or copies of the base's objects. Only a
+  link that its root leads to counts as a use of the base.
+- With `--keep`, the base is read and opened before the inputs are. It's searched for equal objects
+  after them, whether or not any input uses those objects.
