@@ -27,7 +27,8 @@ pub inline fn Classes.of(self, edition: Size, offset: u32) -> u32? {
   if class == no_class { none } else { class }
 }
 
-// Tests pass a small `object_limit`, to reach the limit cheaply.
+// The images are whole, or else the first is a base, and the rest are whole or editions of it. All
+// of a base's objects get a class. Tests pass a small `object_limit`, to reach the limit cheaply.
 pub fn classify(editions: [Image], object_limit: u32 = null_class) -> Classes {
   if editions.sum(edition => edition.starts.size) >= object_limit { fail TooManyObjects {} }
   surveys = survey.survey_all(editions)
@@ -112,7 +113,8 @@ inline fn Classes.set(edit self, place: Place, class: u32) {
 }
 
 inline fn Classes.of_target(self, edition: u32, link: Link) -> u32 {
-  if link == null { null_class } else { @tables[edition][layout.cell_of(link)] }
+  if link == null { return null_class }
+  @tables[if layout.is_in_base(link) { 0 } else { edition }][layout.cell_of(link)]
 }
 
 // Cyclic targets have no class yet, so they all look alike here.

@@ -1,3 +1,4 @@
+import ./factor { Factored }
 import ./model
 import ./samples { sample }
 
@@ -38,6 +39,20 @@ test "agrees with the model on which objects are equal" (seed: u64) {
   for node, class in class_of { expect (class is not none) == reachable.has(node) }
   for a in reachable {
     for b in reachable { expect (class_of[a] == class_of[b]) == equal.has((a, b)) }
+  }
+}
+
+test "an edition with its base has the classes that its original has" (seed: u64) {
+  originals = model.random_family(seed).images()
+  Factored { base, editions } = factor.factor(originals, each(2, 3))
+  expect classify([base].list() + editions).count == classify(originals).count
+
+  classes = classify([base].list() + originals + editions)
+  expect Set.of(base.starts.filter_map(at => classes.of(0, at))).size == base.starts.size
+  for index, edition in editions {
+    before = classes.of_target(u32(1 + index), originals[index].root())
+    after = classes.of_target(u32(1 + originals.size + index), edition.root())
+    expect (before != after) == edition.starts.any(at => edition.object(at).is_marked())
   }
 }
 

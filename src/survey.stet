@@ -1,5 +1,6 @@
 // The first look at an edition: which objects its root leads to, which of those lead to a cycle,
 // and a hash of each. It needs nothing from the other editions, so they're surveyed side by side.
+// A base is surveyed before them, since they may link into it.
 import parallel
 import xxh
 import ./image { Image }
@@ -12,17 +13,36 @@ pub type Nature = marked | acyclic | cyclic
 // Equal objects have the same nature and the same hash.
 pub data Reached { offset: u32, hash: u32, nature: Nature }
 
-pub fn survey_all(editions: [Image]) -> List<List<Reached>> {
-  parallel.filled_by(editions.size, n => survey(editions[n], u64(n)))
+// The images are whole, or else the first is a base, and the rest are whole or editions of it.
+pub fn survey_all(images: [Image]) -> List<List<Reached>> {
+  if images.first()?.kind != :base {
+    return parallel.filled_by(images.size, n => survey(images[n], u64(n)))
+  }
+
+  Walk { states, reached, .. } = walk_base(images[0])
+  var surveys = parallel.filled_by(images.size - 1, n => survey(images[n + 1], u64(n), states))
+  surveys.insert(0, reached)
+  surveys
+}
+
+// A base has no root and no marked object, so every one of its objects is a place to start.
+fn walk_base(base: Image) -> Walk {
+  var walk = Walk(base, 0, [])
+  for at in base.starts {
+    walk.enter(base, layout.base_link(at))
+    walk.finish_path(base)
+  }
+
+  walk
 }
 
 // Lists the objects that the root leads to. An unmarked one comes after all the marked and acyclic
 // objects that it links to. Give each edition its own `seed`, to scatter their marked objects.
-pub fn survey(edition: Image, seed: u64) -> List<Reached> {
-  require edition.kind == :whole
+// The walk stops at a link into the base, and takes that object's state from `base_states`.
+pub fn survey(edition: Image, seed: u64, base_states: [u64] = []) -> List<Reached> {
+  require edition.kind != :base
 
-  var walk = Walk { seed, states: List.filled(edition.cell_count(), unseen) }
-  walk.reached.reserve(edition.starts.size)
+  var walk = Walk(edition, seed, base_states)
   walk.enter(edition, edition.root())
   walk.finish_path(edition)
   while walk.marked_to_explore.pop() is some(at) {
@@ -43,7 +63,9 @@ const on_path_or_cyclic: u64 = 2
 // A depth-first walk, with a stack of its own since a chain of links can be millions long.
 type Walk {
   seed: u64,
-  states: List<u64>,  // By cell.
+  is_edition: Bool,
+  states: List<u64>,   // By cell.
+  base_states: [u64],  // The same for an edition's base, in which nothing is unseen.
   path: List<Step> = [],
   marked_to_explore: List<u32> = [],
   reached: List<Reached> = [],
@@ -51,15 +73,28 @@ type Walk {
 
 type Step { offset: u32, next_position: u32 = 0 }
 
+fn Walk.new(image: Image, seed: u64, base_states: [u64]) -> Walk {
+  states = List.filled(image.cell_count(), unseen)
+  var walk = Walk { seed, is_edition: image.kind == :edition, states, base_states }
+  walk.reached.reserve(image.starts.size)
+  walk
+}
+
+inline fn Walk.state_of(self, link: Link) -> u64 {
+  cell = layout.cell_of(link)
+  if @is_edition and layout.is_in_base(link) { @base_states[cell] } else { @states[cell] }
+}
+
 // Begins on the link's object, unless it has been seen.
 inline fn Walk.enter(edit self, edition: Image, link: Link) {
-  if link == null or @states[layout.cell_of(link)] != unseen { return }
-  if edition.object(link).is_marked() {
-    @record(link, mix(0, (@seed << 32) | link), :marked)
-    @marked_to_explore.push(link)
+  if link == null or @state_of(link) != unseen { return }
+  offset = u32(layout.offset_of(link))
+  if edition.object(offset).is_marked() {
+    @record(offset, mix(0, (@seed << 32) | offset), :marked)
+    @marked_to_explore.push(offset)
   } else {
-    @states[layout.cell_of(link)] = on_path_or_cyclic
-    @path.push(Step { offset: link })
+    @states[layout.cell_of(offset)] = on_path_or_cyclic
+    @path.push(Step { offset })
   }
 }
 
@@ -72,7 +107,7 @@ inline fn Walk.resume(edit self, edition: Image, step: Step) {
   object = edition.object(step.offset)
   for position in Int(step.next_position)..object.link_count() {
     link = object.link(position)
-    if link != null and @states[layout.cell_of(link)] == unseen {
+    if link != null and @state_of(link) == unseen {
       @path.push(Step { ..step, next_position: u32(position + 1) })
       @enter(edition, link)
       return
@@ -87,7 +122,7 @@ inline fn Walk.finish(edit self, offset: u32, object: Object) {
   var hash = xxh.xxh64(object.data(), object.tag()), nature = Nature.acyclic
   for position in 0..object.link_count() {
     link = object.link(position)
-    state = if link == null { 0 } else { @states[layout.cell_of(link)] }
+    state = if link == null { 0 } else { @state_of(link) }
     if state == on_path_or_cyclic { nature = :cyclic }
     hash = mix(hash, state)
   }
