@@ -1,4 +1,4 @@
-// Splits whole images into one base and an edition for each.
+// Splits whole images into one base and an edition for each, or makes editions for a kept base.
 import parallel
 import ./classes { Classes, TooManyObjects }
 import ./compare
@@ -10,8 +10,11 @@ import ./writer { TooLarge, Writer }
 // How many editions have to use an object for it to go in the base.
 pub type Threshold = Int where it >= 2, "must be 2 or more"
 
-// The edition at this index doesn't have the first one's types.
+// The image at this index doesn't have the first one's types.
 pub data DifferentTypes { index: Size }
+
+// A base has equal objects at these two offsets.
+pub data EqualObjects { first: Size, second: Size }
 
 pub data Factored { base: Image, editions: List<Image> }
 
@@ -45,6 +48,33 @@ pub fn factor(
   read_all_back(originals, packed, base)
 }
 
+// The first image is the base to keep. Each of the others is a whole image, which becomes an
+// edition of it and is checked as in `factor`, or is already one, and stays as it is. They come in
+// one list because they're classified together.
+pub fn keep(images: [Image]) -> Factored fails DifferentTypes | EqualObjects | TooManyObjects {
+  require images.size > 0, images[0].kind == :base
+
+  (base, inputs) = (images[0], images[1..])
+  if images.find_where(one => one.kind == :whole and one.types != base.types) is some(index) {
+    fail DifferentTypes { index }
+  }
+
+  var packer = Packer(images)
+  packer.adopt_base()
+  packed = List<List<u8>?>.filled_by(inputs.size, n => {
+    if inputs[n].kind == :edition { return none }
+    packer.pack_edition(n + 1, base.checksum()) catch _ {
+      panic("an edition is no larger than its original")
+    }
+  })
+
+  editions = parallel.filled_by(inputs.size, n => {
+    if packed[n] is some(bytes) { read_back(inputs[n], bytes, base) } else { inputs[n] }
+  })
+
+  Factored { base, editions }
+}
+
 fn read_all_back(originals: [Image], packed: [List<u8>], take base: Image) -> Factored {
   proved require rules.is_base(base)
   proved require every original in originals { rules.is_whole(original) }
@@ -71,7 +101,7 @@ fn read_back(original: Image, take bytes: List<u8>, base: Image) -> Image {
 }
 
 type Packer {
-  originals: [Image],
+  originals: [Image],  // With a kept base, that comes first.
   classes: Classes,
   links: List<Link>,  // For each class, its copy in the base or in the edition being packed.
 }
@@ -107,6 +137,19 @@ fn Packer.pack_base(edit self, threshold: Threshold, max_size: Size) -> List<u8>
 
   @set_links(edit out, copies)
   out.finish(null)
+}
+
+// Takes the first image as the base, in place of packing one. With two equal objects in it, there
+// would be no telling which of them a shipped edition links to.
+fn Packer.adopt_base(edit self) {
+  for at in @originals[0].starts {
+    class = @classes.of(0, at) else panic("each object in a base has a class")
+    if @links[class] != null {
+      fail EqualObjects { first: layout.offset_of(@links[class]), second: at }
+    }
+
+    @links[class] = layout.base_link(at)
+  }
 }
 
 fn Packer.pack_edition(edit self, edition: Size, base_checksum: u32) -> List<u8> {

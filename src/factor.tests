@@ -2,12 +2,19 @@ import crc
 import random
 import ./model { Family }
 import ./quoting
-import ./samples { sample }
+import ./samples { sample, sample_base }
 import ./source
 
 // The data of each object in the base, and then in each edition.
 fn placement(editions: [Str], threshold: Threshold = 2) -> List<Text> {
-  factored = factor(editions.map(objects => sample(objects)), threshold)
+  data_in(factor(editions.map(objects => sample(objects)), threshold))
+}
+
+fn kept_placement(base: Str, inputs: [Str]) -> List<Text> {
+  data_in(keep([sample_base(base)].list() + inputs.map(objects => sample(objects))))
+}
+
+fn data_in(factored: Factored) -> List<Text> {
   ([factored.base].list() + factored.editions).map(stored => {
     stored.starts.map(at => stored.object(at).data().utf8_lossy()).join(" ")
   })
@@ -237,4 +244,71 @@ fn cases_in(family: Family) -> Set<Text> {
   }
 
   cases
+}
+
+test "a kept base is used by a single input, and gains nothing that every input has" {
+  inputs = [`a = n b c "A"; b = n "x"; c = n "new"`, `a = n b b c "B"; b = n "new"; c = n "new"`]
+  expect kept_placement(`a = n "x"; b = n "y"`, inputs) == ["x y", "A new", "B new"]
+}
+
+test "a cycle is found in a kept base at any length, and a near miss isn't" {
+  inputs = [
+    `a = n b "2"; b = n c "1"; c = n d "2"; d = n a "1"`,
+    `a = n b "1"; b = n c "2"; c = n a "1"`,
+  ]
+
+  expect kept_placement(`a = n b "1"; b = n a "2"`, inputs) == ["1 2", "", "1 2 1"]
+}
+
+test "a marked object stays in its edition, though a kept base has one like it" {
+  objects = "a = n b \"top\"; {each("writable", "identity")} b = n c \"m\"; c = n \"leaf\""
+  expect kept_placement(`a = n b "top"; b = n c "m"; c = n "leaf"`, [objects])
+    == ["top m leaf", "top m"]
+}
+
+test "a base with equal objects can't be kept, even if nothing uses them" {
+  base = sample_base(each(`a = n "x"; b = n "x"`, `a = n b; b = n a`, `a = n a; b = n a`))
+  expect keep([base, sample(`a = n "y"`)]) fails EqualObjects { first: 52, second: 64 }
+}
+
+test "a whole image has to have a kept base's types, in the same order" {
+  (first, swapped) =
+    (source.build("type a\ntype b\nroot -"), source.build("type b\ntype a\nroot -"))
+  Factored { base, editions } = factor([first], 2)
+  expect keep([base, editions[0], first, swapped]) fails DifferentTypes { index: 3 }
+  expect keep([base, swapped, swapped]) fails DifferentTypes { index: 1 }
+}
+
+// The first few of a random family's editions have shipped, and the rest are new.
+test "editions for a kept base read as the model does, and hold just what it lacks" (seed: u64) {
+  family = model.random_family(seed)
+  (originals, equal, reachable) = (family.images(), family.equal_pairs(), family.reachable())
+  (shipped_count, threshold) = (1 + Int(seed % u64(originals.size)), each(2, 3))
+  base = factor(originals[..shipped_count], threshold).base
+  kept = keep([base].list() + originals)
+  expect kept.base.bytes == base.bytes and kept.editions.size == originals.size
+  for index, edition in kept.editions {
+    found = read_against(family, index, edition, base)
+    for node, link in found {
+      users = Set.of(reachable.filter(n => equal.has((node, n))).map(n => family.nodes[n].edition))
+      expect layout.is_in_base(link) == (users.count(user => user < shipped_count) >= threshold)
+    }
+
+    expect_one_copy_each(found, equal)
+    expect Set.of(found.values().filter(link => not layout.is_in_base(link))).size
+      == edition.starts.size
+  }
+}
+
+test "an edition for a kept base is the one that shipped, whatever the other inputs" (seed: u64) {
+  var rng = random.new(seed)
+  originals = model.random_family(seed).images()
+  shipped = factor(originals[..1 + rng.below(originals.size)], each(2, 3))
+  alone = originals.map(original => keep([shipped.base, original]).editions[0])
+  expect alone[..shipped.editions.size] == shipped.editions
+
+  // Any of them, in any order, each as a whole image or as an edition.
+  chosen = List.filled_by(1 + rng.below(8), _ => rng.below(originals.size))
+  inputs = chosen.map(n => if rng.below(2) == 0 { originals[n] } else { alone[n] })
+  expect keep([shipped.base].list() + inputs).editions == chosen.map(n => alone[n])
 }

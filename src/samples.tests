@@ -1,11 +1,27 @@
 // Images for the tests of several modules.
 import crc
 import ./image { Image }
+import ./layout
 import ./source
+import ./writer { Writer }
 
 // Builds an image from objects that are separated by `; `. Their type is `n`, and the root is `a`.
 pub fn sample(objects: Str) -> Image {
   source.build("type n n...\nroot a\n" + objects.replace("; ", "\n")) catch e { panic("{e}") }
+}
+
+// A base with just these objects, even if `factor` would never make it. They start at 52.
+pub fn sample_base(objects: Str) -> Image {
+  whole = sample(objects)
+  var out = Writer(:base, whole.types)
+  for at in whole.starts {
+    _ = out.add_like(whole.object(at))
+    for position, link in whole.object(at).links() {
+      if link != layout.null { out.set_link(at, position, layout.base_link(link)) }
+    }
+  }
+
+  image.open_base(out.finish(layout.null)) catch e { panic("{e}") }
 }
 
 // Flips each bit of an image in turn and mends the checksum, and returns those that still open.
