@@ -6,7 +6,7 @@ import io
 import system
 import ./classes { TooManyObjects }
 import ./compare
-import ./factor { DifferentTypes, Factored, Threshold }
+import ./factor { DifferentTypes, EqualObjects, Factored, Threshold }
 import ./image { Damage, Image }
 import ./layout
 import ./listing
@@ -25,9 +25,10 @@ type Command =
 type Files = List<cli.File> where it.size > 0
 
 data Factor {
-  out: cli.File,             // a new or empty folder for base.img and the editions
-  threshold: Threshold = 2,  // share an object if N editions or more use it
-}
+  out: cli.File,          // a new or empty folder for base.img and the editions
+  threshold: Threshold?,  // share an object if N editions or more use it (2 by default)
+  keep: cli.File?,        // make editions for this base; its own editions may be inputs too
+} where threshold is none or keep is none, "--min-editions can't be used with --keep"
 
 data Verify {
   base: cli.File,  // the edition's base
@@ -42,7 +43,11 @@ data Show {
 }
 
 Command is cli.Cli
-Factor is cli.Cli { out as "-o --out FOLDER", threshold as "-m --min-editions N" }
+
+Factor is cli.Cli {
+  out as "-o --out FOLDER", threshold as "-m --min-editions N", keep as "-k --keep BASE"
+}
+
 Show is cli.Cli { base as "-b --base BASE" }
 Verify is cli.Cli { base as "-b --base BASE" }
 Build is cli.Cli { out as "-o --out IMAGE" }
@@ -58,6 +63,14 @@ data Failure { trouble: Trouble, message: Text }
 
 fn bad_input(file: cli.File, reason: Str) -> Failure {
   Failure { trouble: :bad_input, message: "{file.text()}: {reason}" }
+}
+
+fn different_types(file: cli.File, wanted: cli.File) -> Failure {
+  bad_input(file, "its types aren't those of {wanted.text()}")
+}
+
+fn too_many_objects() -> Failure {
+  Failure { trouble: :bad_input, message: "there are over 4 billion objects" }
 }
 
 fn file_failure(trouble: Trouble, error: io.Error) -> Failure {
@@ -128,23 +141,51 @@ fn factor_files(files: Files, options: Factor) {
 
   names = edition_names(files)
   originals = load_originals(files)
-  factored = factor.factor(originals, options.threshold) catch e {
+  factored = factor.factor(originals, options.threshold else 2) catch e {
     fail match e {
-      DifferentTypes(odd) =>
-        bad_input(files[odd.index], "its types aren't those of {files[0].text()}")
-      TooManyObjects(_) => Failure {
-        trouble: :bad_input,
-        message: "there are over 4 billion objects",
-      }
+      DifferentTypes(odd) => different_types(files[odd.index], files[0])
+      TooManyObjects(_) => too_many_objects()
       TooLarge(reason) => bad_input(options.out, "{reason}")
     }
   }
 
-  save_all(options.out, names, factored) catch e {
-    fail Failure { trouble: :unwritable, message: "{options.out.text()}: {e}" }
+  save_all(options.out, names, factored)
+  print(summary.table_of(names, originals, factored))
+}
+
+// A whole image, or an edition of this base.
+fn load_input(file: cli.File, base: Image) -> Image {
+  load(file, (take bytes) => {
+    if image.declared_kind(bytes) == :edition {
+      image.open_edition(bytes, base)
+    } else {
+      image.open_whole(bytes)
+    }
+  })
+}
+
+// The base, and then each input.
+fn load_with_base(base_file: cli.File, files: [cli.File]) -> List<Image> {
+  base = load(base_file, image.open_base)
+  var images = cores.map(files, file => load_input(file, base))
+  images.insert(0, base)
+  images
+}
+
+fn keep_base(base_file: cli.File, files: Files, out: cli.File) {
+  names = edition_names(files)
+  images = load_with_base(base_file, files)
+  kept = factor.keep(images) catch e {
+    fail match e {
+      DifferentTypes(odd) => different_types(files[odd.index - 1], base_file)
+      EqualObjects(pair) =>
+        bad_input(base_file, "the objects at {pair.first} and {pair.second} are equal")
+      TooManyObjects(_) => too_many_objects()
+    }
   }
 
-  print(summary.table_of(names, originals, factored))
+  save_all(out, names, kept)
+  print(summary.table_of(names, images[1..], kept))
 }
 
 // Each edition keeps its original's file name, so those have to be distinct, and fit to save.
@@ -194,7 +235,9 @@ fn save_all(folder: cli.File, names: [Text], factored: Factored) {
   file_trees.save_tree_with(folder.path(), options, (edit tree) => {
     add_image(edit tree, base_name, factored.base)
     for index, name in names { add_image(edit tree, name, factored.editions[index]) }
-  })
+  }) catch e {
+    fail Failure { trouble: :unwritable, message: "{folder.text()}: {e}" }
+  }
 }
 
 fn add_image(edit tree: file_trees.TreeWriter, name: Str, added: Image) {
@@ -295,7 +338,10 @@ fn run(command: Command) fails Failure {
   }
 
   match command {
-    :factor(files, options) => factor_files(files, options)
+    :factor(files, options) => match options.keep {
+      some(base) => keep_base(base, files, options.out)
+      none => factor_files(files, options)
+    }
     :verify(original, edition, options) => verify(original, edition, options.base)
     :build(file, options) => build(file, options.out)
     :show(file, options) => show(file, options.base)

@@ -1,9 +1,11 @@
 // These tests run the real main on a simulated machine.
+import crc
 import shlex
 import server/scenarios {
   CommandResult, check_all_or_nothing, check_concurrent, read_file, read_file_bytes, run_command,
   write_file, main_host,
 }
+import ./samples
 
 const english: [u8] = embed "../examples/en.txt"
 const german: [u8] = embed "../examples/de.txt"
@@ -193,6 +195,7 @@ test "factor takes an empty folder, but not one that has an input in it" with sc
 table Concurrent | arguments: Str {
   factor         | "factor en.img de.img -o out"
   factor_others  | "factor en.img ja.img -o out"
+  keep           | "factor ja.img -k out/base.img -o next"
   rebuild        | "build ja.txt -o en.img"
   show           | "show out/en.img -b out/base.img"
 }
@@ -213,6 +216,9 @@ test "every command refuses a damaged file, and says which" with scenarios {
       ("de.img", "verify de.img out/de.img -b out/base.img"),
       ("out/de.img", "show out/de.img -b out/base.img"),
       ("out/de.img", "verify de.img out/de.img -b out/base.img"),
+      ("de.img", "factor de.img -k out/base.img -o again"),
+      ("out/de.img", "factor en.img out/de.img -k out/base.img -o again"),
+      ("out/base.img", "factor de.img -k out/base.img -o again"),
       ("out/base.img", "show out/base.img"),
       ("out/base.img", "show out/de.img -b out/base.img"),
       ("out/base.img", "verify de.img out/de.img -b out/base.img"),
@@ -240,4 +246,154 @@ test "verify accepts an edition's own original, and no other" with scenarios {
     expect run_command("verify out/en.img en.img -b out/base.img")
       == refusal(1, "out/en.img: this is an edition, not a whole image")
   })
+}
+
+// A small pendant, with these labels and this ring of modes.
+fn pendant(jog: Str, speed: Str, stop: Str, ring: Str) -> Text {
+  """
+    type text
+    type icon
+    type state
+    type mode icon mode
+    type item text *
+    type menu item...
+    root main
+    main = menu jog speed stop
+    jog = item jog_label joint
+    speed = item speed_label limit
+    stop = item stop_label octagon
+    writable limit = state "0250"
+    octagon = icon "OOOOOOOOOOOO"
+    joint_icon = icon "JJJJJJJJ"
+    world_icon = icon "WWWWWWWW"
+    joint = mode joint_icon world
+    {ring}
+    jog_label = text "{jog}"
+    speed_label = text "{speed}"
+    stop_label = text "{stop}"
+    """
+}
+
+// English and German have shipped, in v1. Dutch is new, and has its ring written out twice.
+fn with_shipped(scene: fn()) {
+  once = "world = mode world_icon joint"
+  twice = """
+    world = mode world_icon joint2
+    joint2 = mode joint_icon world2
+    world2 = mode world_icon joint
+    """
+
+  scenarios.run(main, autostart: false, () => {
+    write_file("en.txt", pendant("Jog", "Speed", "STOP", once))
+    write_file("de.txt", pendant("Tippen", "Tempo", "STOP", once))
+    write_file("nl.txt", pendant("Joggen", "Tempo", "Noodstop", twice))
+    for name in ["en", "de", "nl"] {
+      expect run_command("build {name}.txt -o {name}.img") == CommandResult {}
+    }
+
+    stdout = """
+      image     objects before  after  bytes before  after
+      base.img               -      7             -    264
+      en.img                13      6           356    124
+      de.img                13      6           360    128
+      total                 26     19           716    516
+
+      """
+
+    expect run_command("factor en.img de.img -o v1") == CommandResult { stdout }
+    scene()
+  })
+}
+
+fn bytes_of(file: Str) -> List<u8> { read_file_bytes(file) else panic("{file} is missing") }
+
+test "a language is added to a kept base, and then a full release is put together" with scenarios {
+  with_shipped(() => {
+    added = """
+      image     objects before  after  bytes before  after
+      base.img               -      7             -    264
+      nl.img                15      8           396    160
+      total                 15     15           396    424
+
+      """
+
+    expect run_command("factor nl.img --keep v1/base.img -o v2") == CommandResult { stdout: added }
+    expect run_command("verify nl.img v2/nl.img --base v1/base.img") == CommandResult {}
+
+    full = """
+      image     objects before  after  bytes before  after
+      base.img               -      7             -    264
+      en.img                 6      6           124    124
+      de.img                13      6           360    128
+      nl.img                15      8           396    160
+      total                 34     27           880    676
+
+      """
+
+    expect run_command("factor v1/en.img de.img nl.img -k v1/base.img -o v3")
+      == CommandResult { stdout: full }
+    expect bytes_of("v2/base.img") == bytes_of("v1/base.img")
+    for name in ["base", "en", "de"] {
+      expect bytes_of("v3/{name}.img") == bytes_of("v1/{name}.img")
+    }
+
+    expect bytes_of("v3/nl.img") == bytes_of("v2/nl.img")
+  })
+}
+
+test "a base with no fingerprint is kept without one, under any name" with scenarios {
+  with_shipped(() => {
+    var bytes = bytes_of("v1/base.img")
+    bytes.store_le32(20, 0)
+    bytes.store_le32(4, crc.crc32(0, bytes[8..]))
+    write_file("old.bin", bytes)
+    expect run_command("factor nl.img -k old.bin -o v2").exit_code == 0
+    expect bytes_of("v2/base.img") == bytes
+    expect run_command("verify nl.img v2/nl.img -b old.bin") == CommandResult {}
+  })
+}
+
+test "factor --keep says what's wrong, and writes nothing" with scenarios {
+  with_shipped(() => {
+    write_file("other.txt", "type text\nroot -\n")
+    expect run_command("build other.txt -o other.img").exit_code == 0
+    expect run_command("factor en.img nl.img -o v2").exit_code == 0
+    write_file("shared.img", bytes_of("v1/base.img"))
+    write_file("twice.img", samples.sample_base(`a = n b; b = n a`).bytes)
+    write_file("n.img", samples.sample(`a = n`).bytes)
+    both = refusal(2, "--min-editions can't be used with --keep (see --help)")
+    for (arguments, expected) in [
+      ("nl.img --keep de.img", refusal(1, "de.img: this is a whole image, not a base")),
+      ("nl.img -k v1/de.img", refusal(1, "v1/de.img: this is an edition, not a base")),
+      ("n.img -k twice.img", refusal(1, "twice.img: the objects at 52 and 64 are equal")),
+      ("shared.img -k v1/base.img", refusal(1, "shared.img: this is a base, not a whole image")),
+      ("v2/nl.img -k v1/base.img", refusal(1, "v2/nl.img: this edition was made for another base")),
+      (
+        "v1/en.img other.img nl.img -k v1/base.img",
+        refusal(1, "other.img: its types aren't those of v1/base.img"),
+      ),
+      ("v1/en.img de.img", refusal(1, "v1/en.img: this is an edition, not a whole image")),
+      ("nl.img -k v0/base.img", refusal(2, "v0/base.img: no such file or folder")),
+      ("fr.img -k v1/base.img", refusal(2, "fr.img: no such file or folder")),
+      ("en.img v1/en.img -k v1/base.img", refusal(2, "two outputs would both be named en.img")),
+      ("v1/base.img -k v1/base.img", refusal(2, "two outputs would both be named base.img")),
+      ("nl.img -k v1/base.img -m 2", both),
+      ("nl.img -m 3 -k v1/base.img", both),
+    ] {
+      expect run_command("factor -o v4 {arguments}") == expected
+      expect read_file_bytes("v4/base.img") is none
+    }
+  })
+}
+
+test "factor --keep doesn't write into the folder that shipped" with scenarios {
+  with_shipped(() => {
+    before = bytes_of("v1/base.img")
+    expect run_command("factor nl.img -k v1/base.img -o v1") == refusal(3, "v1: it already exists")
+    expect bytes_of("v1/base.img") == before and read_file_bytes("v1/nl.img") is none
+  })
+}
+
+test "whatever fails, factor --keep leaves every image or none" with scenarios {
+  with_shipped(() => check_all_or_nothing("factor v1/en.img nl.img -k v1/base.img -o v2"))
 }
