@@ -4,6 +4,7 @@ import ./classes { Classes, TooManyObjects }
 import ./compare
 import ./image { Image }
 import ./layout { Link, null }
+import ./payoff { Payoff }
 import ./rules
 import ./writer { TooLarge, Writer }
 
@@ -17,6 +18,7 @@ pub data DifferentTypes { index: Size }
 pub data EqualObjects { first: Size, second: Size }
 
 pub data Factored { base: Image, editions: List<Image> }
+pub data Kept { factored: Factored, payoff: Payoff }
 
 pub spec fn keeps_the_rules(originals: [Image], factored: Factored) -> Bool {
   rules.is_base(factored.base)
@@ -51,7 +53,7 @@ pub fn factor(
 // The first image is the base to keep. Each of the others is a whole image, which becomes an
 // edition of it and is checked as in `factor`, or is already one, and stays as it is. They come in
 // one list because they're classified together.
-pub fn keep(images: [Image]) -> Factored fails DifferentTypes | EqualObjects | TooManyObjects {
+pub fn keep(images: [Image]) -> Kept fails DifferentTypes | EqualObjects | TooManyObjects {
   require images.size > 0, images[0].kind == :base
 
   (base, inputs) = (images[0], images[1..])
@@ -72,7 +74,8 @@ pub fn keep(images: [Image]) -> Factored fails DifferentTypes | EqualObjects | T
     if packed[n] is some(bytes) { read_back(inputs[n], bytes, base) } else { inputs[n] }
   })
 
-  Factored { base, editions }
+  figures = payoff.measure(images, packer.classes, editions)
+  Kept { factored: Factored { base, editions }, payoff: figures }
 }
 
 fn read_all_back(originals: [Image], packed: [List<u8>], take base: Image) -> Factored {

@@ -11,7 +11,7 @@ fn placement(editions: [Str], threshold: Threshold = 2) -> List<Text> {
 }
 
 fn kept_placement(base: Str, inputs: [Str]) -> List<Text> {
-  data_in(keep([sample_base(base)].list() + inputs.map(objects => sample(objects))))
+  data_in(keep([sample_base(base)].list() + inputs.map(objects => sample(objects))).factored)
 }
 
 fn data_in(factored: Factored) -> List<Text> {
@@ -285,7 +285,7 @@ test "editions for a kept base read as the model does, and hold just what it lac
   (originals, equal, reachable) = (family.images(), family.equal_pairs(), family.reachable())
   (shipped_count, threshold) = (1 + Int(seed % u64(originals.size)), each(2, 3))
   base = factor(originals[..shipped_count], threshold).base
-  kept = keep([base].list() + originals)
+  kept = keep([base].list() + originals).factored
   expect kept.base.bytes == base.bytes and kept.editions.size == originals.size
   for index, edition in kept.editions {
     found = read_against(family, index, edition, base)
@@ -304,11 +304,63 @@ test "an edition for a kept base is the one that shipped, whatever the other inp
   var rng = random.new(seed)
   originals = model.random_family(seed).images()
   shipped = factor(originals[..1 + rng.below(originals.size)], each(2, 3))
-  alone = originals.map(original => keep([shipped.base, original]).editions[0])
+  alone = originals.map(original => keep([shipped.base, original]).factored.editions[0])
   expect alone[..shipped.editions.size] == shipped.editions
 
   // Any of them, in any order, each as a whole image or as an edition.
   chosen = List.filled_by(1 + rng.below(8), _ => rng.below(originals.size))
   inputs = chosen.map(n => if rng.below(2) == 0 { originals[n] } else { alone[n] })
-  expect keep([shipped.base].list() + inputs).editions == chosen.map(n => alone[n])
+  expect keep([shipped.base].list() + inputs).factored.editions == chosen.map(n => alone[n])
+}
+
+fn total_after(originals: [Image]) -> Int {
+  Factored { base, editions } = factor(originals, 2)
+  base.bytes.size + editions.sum(edition => edition.bytes.size)
+}
+
+// Any of a random family's editions, in any order, each as a whole image or as an edition.
+test "a kept base's figures are those of the model, and of really factoring again" (seed: u64) {
+  var rng = random.new(seed)
+  family = model.random_family(seed)
+  originals = family.images()
+  base = factor(originals[..1 + rng.below(originals.size)], each(2, 3)).base
+  chosen = List.filled_by(1 + rng.below(4), _ => rng.below(originals.size))
+  inputs = chosen.map(n => {
+    if rng.below(2) == 0 { return originals[n] }
+    keep([base, originals[n]]).factored.editions[0]
+  })
+
+  kept = keep([base].list() + inputs)
+  expect kept.payoff.total_with_new_base == total_after(chosen.map(n => originals[n]))
+
+  var used = Set<Link>()
+  for index, edition in kept.factored.editions {
+    used.extend(read_against(family, chosen[index], edition, base).values())
+  }
+
+  unused = base.starts.filter(at => not used.has(layout.base_link(at)))
+  expect kept.payoff.unused_bytes == unused.sum(at => base.object(at).size())
+}
+
+// `factor` never makes an edition like this one.
+test "an edition's unreachable objects and second copies count as they would in a whole image" {
+  base = sample_base(`a = n "linked"; b = n "copied"; c = n "lost"`)
+  (linked, lost) = (layout.base_link(base.starts[0]), layout.base_link(base.starts[2]))
+  var out = Writer(:edition, [])
+  out.add(0, layout.Marks {}, 3, "")
+  out.set_link(32, 0, linked)
+  for position in 1..3 {
+    out.set_link(32, position, out.add_like(base.object(base.starts[1])))
+  }
+
+  unreachable = out.offset()
+  out.add(0, layout.Marks {}, 1, "unreachable")
+  out.set_link(unreachable, 0, lost)
+  edition = image.open_edition(out.finish(32, base.checksum()), base)
+
+  kept = keep([base, edition])
+  expect kept.factored.editions == [edition]
+  expect kept.payoff.unused_bytes == 16 + 12
+  expect kept.payoff.total_with_new_base
+    == total_after([sample(`a = n b c c; b = n "linked"; c = n "copied"`)])
 }

@@ -184,8 +184,8 @@ fn keep_base(base_file: cli.File, files: Files, out: cli.File) {
     }
   }
 
-  save_all(out, names, kept)
-  print(summary.table_of(names, images[1..], kept))
+  save_all(out, names, kept.factored)
+  print(summary.table_of(names, images[1..], kept.factored) + summary.lines_of(kept.payoff))
 }
 
 // Each edition keeps its original's file name, so those have to be distinct, and fit to save.

@@ -314,6 +314,8 @@ test "a language is added to a kept base, and then a full release is put togethe
       base.img               -      7             -    264
       nl.img                15      8           396    160
       total                 15     15           396    424
+      unused bytes in the base: 28
+      total bytes with a new base: 396
 
       """
 
@@ -327,6 +329,8 @@ test "a language is added to a kept base, and then a full release is put togethe
       de.img                13      6           360    128
       nl.img                15      8           396    160
       total                 34     27           880    676
+      unused bytes in the base: 0
+      total bytes with a new base: 660
 
       """
 
@@ -338,6 +342,18 @@ test "a language is added to a kept base, and then a full release is put togethe
     }
 
     expect bytes_of("v3/nl.img") == bytes_of("v2/nl.img")
+  })
+}
+
+test "the figures for a new base have commas" with scenarios {
+  with_examples(() => {
+    large = "lost = icon \"{"x".repeat(2000)}\"\nroot lost"
+    write_file("big.txt", english.utf8_lossy().replace("root main", large))
+    expect run_command("build big.txt -o big.img") == CommandResult {}
+    write_file("same.img", bytes_of("big.img"))
+    expect run_command("factor big.img same.img -o v1").exit_code == 0
+    expect run_command("factor en.img de.img ja.img -k v1/base.img -o v2").stdout
+      .ends_with("\nunused bytes in the base: 2,008\ntotal bytes with a new base: 1,116\n")
   })
 }
 

@@ -1,7 +1,8 @@
-// The table that the factor command prints.
+// What the factor command prints.
 import unicode
 import ./factor { Factored }
 import ./image { Image }
+import ./payoff { Payoff }
 
 pub const base_name = "base.img"
 
@@ -16,6 +17,11 @@ pub fn table_of(names: [Text], originals: [Image], factored: Factored) -> Text {
   after = total(factored.editions).plus(size_of(factored.base))
   rows.push(row("total", total(originals), after))
   unicode.format_table(rows, [:left, :right, :right, :right, :right])
+}
+
+pub fn lines_of(figures: Payoff) -> Text {
+  "unused bytes in the base: {figures.unused_bytes.with_commas()}\n"
+    + "total bytes with a new base: {figures.total_with_new_base.with_commas()}\n"
 }
 
 type Amount { objects: Int, bytes: Int }
