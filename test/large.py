@@ -4,6 +4,7 @@
 The images are written and read here from FORMAT.md alone. Each case knows exactly how many objects
 the base and each edition should end up with. To time larger ones, pass a size, such as 1000000.
 """
+import filecmp
 import os
 import random
 import shutil
@@ -63,16 +64,39 @@ def expect_same_reading(original, root, edition, base):
             assert places[target] == link
 
 
+def factor(out, *arguments):
+    """Returns the lines that were printed."""
+    shutil.rmtree(out, ignore_errors=True)
+    start = time.monotonic()
+    command = [PROGRAM, "factor", *arguments, "-o", out]
+    lines = subprocess.check_output(command, text=True, timeout=100).splitlines()
+    print(f"{out}: {time.monotonic() - start:.2f} s, {lines[-1]}", flush=True)
+    return lines
+
+
+def expect_kept(name, files):
+    """Keeping the base gives the same files again, from originals, editions or a mix of them."""
+    shipped = [f"{name}/{file}" for file in files]
+    total = sum(os.path.getsize(file) for file in shipped + [f"{name}/base.img"])
+    mixes = {"whole": files, "editions": shipped, "mixed": shipped[1:] + files[:1]}
+    for mix, inputs in mixes.items():
+        out = f"{name}-{mix}"
+        lines = factor(out, *inputs, "--keep", f"{name}/base.img")
+        assert lines[-2] == "unused bytes in the base: 0", lines[-2]
+        assert lines[-1] == f"total bytes with a new base: {total:,}", lines[-1]
+        for file in files + ["base.img"]:
+            assert filecmp.cmp(f"{name}/{file}", f"{out}/{file}", shallow=False), file
+        shutil.rmtree(out)
+
+
 def run_case(name, editions, base_count, edition_count):
     files = [f"{name}{n}.img" for n in range(len(editions))]
     for file, objects in zip(files, editions):
         with open(file, "wb") as out:
             out.write(encode(objects))
 
-    shutil.rmtree(name, ignore_errors=True)
-    start = time.monotonic()
-    report = subprocess.check_output([PROGRAM, "factor", *files, "-o", name], text=True, timeout=100)
-    print(f"{name}: {time.monotonic() - start:.2f} s, {report.splitlines()[-1]}", flush=True)
+    factor(name, *files)
+    expect_kept(name, files)
 
     base = decode(open(f"{name}/base.img", "rb").read())
     assert len(base) == base_count, len(base)
@@ -82,6 +106,19 @@ def run_case(name, editions, base_count, edition_count):
         edition = decode(image)
         assert len(edition) == edition_count, len(edition)
         expect_same_reading(original, struct.unpack_from("<I", image, 16)[0], edition, base)
+
+
+def add_to(name, original, edition_count, unused_bytes):
+    """Makes one more edition for an earlier case's base."""
+    with open("new.img", "wb") as out:
+        out.write(encode(original))
+
+    lines = factor(f"{name}-added", "new.img", "--keep", f"{name}/base.img")
+    assert lines[-2] == f"unused bytes in the base: {unused_bytes:,}", lines[-2]
+    image = open(f"{name}-added/new.img", "rb").read()
+    edition, base = decode(image), decode(open(f"{name}/base.img", "rb").read())
+    assert len(edition) == edition_count, len(edition)
+    expect_same_reading(original, struct.unpack_from("<I", image, 16)[0], edition, base)
 
 
 def menus(language):
@@ -124,7 +161,10 @@ def chain(end):
 
 own = 2 + 3 * len(range(0, SIZE // 100, 10))
 run_case("menus", [menus(language) for language in range(12)], len(menus(0)) - own, own)
+add_to("menus", menus(12), own, 0)
 run_case("ring", [ring(1), ring(2), ring(3)], SIZE, 0)
+add_to("ring", ring(4), 0, 0)
+add_to("ring", tangle(), SIZE, 16 * SIZE + 4)
 run_case("tangle", [tangle()] * 3, SIZE, 0)
 run_case("chain", [chain(b"a"), chain(b"b")], 0, SIZE + 1)
 
