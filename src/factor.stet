@@ -28,6 +28,36 @@ pub spec fn keeps_the_rules(originals: [Image], factored: Factored) -> Bool {
     }
 }
 
+// What `keep` takes: a base, and then inputs that are each whole or an edition of that base.
+pub spec fn is_base_and_inputs(images: [Image]) -> Bool {
+  images.size > 0
+    and rules.is_base(images[0])
+    and every n in 1..images.size { is_input_for(images[n], images[0]) }
+}
+
+pub spec fn is_input_for(input: Image, base: Image) -> Bool {
+  if input.kind == :edition { rules.is_edition_of(input, base) } else { rules.is_whole(input) }
+}
+
+// The base is the very one that was given, and each input has its counterpart.
+pub spec fn keeps_the_base(images: [Image], factored: Factored) -> Bool {
+  images.size == 1 + factored.editions.size
+    and factored.base.bytes == images[0].bytes
+    and rules.is_base(factored.base)
+    and every n in 0..factored.editions.size {
+      is_counterpart(images[n + 1], factored.editions[n], factored.base)
+    }
+}
+
+// An edition is the same to the byte, and a whole image has become one that reads as it does.
+spec fn is_counterpart(input: Image, edition: Image, base: Image) -> Bool {
+  if input.kind == :edition {
+    edition.bytes == input.bytes and rules.is_edition_of(edition, base)
+  } else {
+    rules.is_whole(input) and rules.stands_for(input, edition, base)
+  }
+}
+
 // The result is read back from its bytes and compared with the originals, so a bug in the factoring
 // causes a panic, and never a wrong image.
 pub fn factor(
@@ -55,6 +85,8 @@ pub fn factor(
 // one list because they're classified together.
 pub fn keep(images: [Image]) -> Kept fails DifferentTypes | EqualObjects | TooManyObjects {
   require images.size > 0, images[0].kind == :base
+  proved require is_base_and_inputs(images)
+  claim if succeeds { keeps_the_base(images, result.factored) }
 
   (base, inputs) = (images[0], images[1..])
   if images.find_where(one => one.kind == :whole and one.types != base.types) is some(index) {
@@ -63,15 +95,15 @@ pub fn keep(images: [Image]) -> Kept fails DifferentTypes | EqualObjects | TooMa
 
   var packer = Packer(images)
   packer.adopt_base()
-  packed = List<List<u8>?>.filled_by(inputs.size, n => {
-    if inputs[n].kind == :edition { return none }
+  packed = List.filled_by(inputs.size, n => {
+    if inputs[n].kind == :edition { return List<u8>() }
     packer.pack_edition(n + 1, base.checksum()) catch _ {
       panic("an edition is no larger than its original")
     }
   })
 
   editions = parallel.filled_by(inputs.size, n => {
-    if packed[n] is some(bytes) { read_back(inputs[n], bytes, base) } else { inputs[n] }
+    if inputs[n].kind == :edition { inputs[n] } else { read_back(inputs[n], packed[n], base) }
   })
 
   figures = payoff.measure(images, packer.classes, editions)

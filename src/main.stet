@@ -155,6 +155,9 @@ fn factor_files(files: Files, options: Factor) {
 
 // A whole image, or an edition of this base.
 fn load_input(file: cli.File, base: Image) -> Image {
+  claim if succeeds { factor.is_input_for(result, base) }
+  claim if succeeds { came_from(result, file) }
+
   load(file, (take bytes) => {
     if image.declared_kind(bytes) == :edition {
       image.open_edition(bytes, base)
@@ -164,15 +167,49 @@ fn load_input(file: cli.File, base: Image) -> Image {
   })
 }
 
+fn load_inputs(files: [cli.File], base: Image) -> List<Image> {
+  claim if succeeds {
+    every input in result { factor.is_input_for(input, base) }
+  }
+
+  claim if succeeds {
+    result.size == files.size and every n in 0..files.size { came_from(result[n], files[n]) }
+  }
+
+  cores.map(files, file => load_input(file, base))
+}
+
 // The base, and then each input.
 fn load_with_base(base_file: cli.File, files: [cli.File]) -> List<Image> {
+  claim if succeeds { factor.is_base_and_inputs(result) }
+  claim if succeeds {
+    result.size == 1 + files.size
+      and came_from(result[0], base_file)
+      and every n in 0..files.size { came_from(result[n + 1], files[n]) }
+  }
+
   base = load(base_file, image.open_base)
-  var images = cores.map(files, file => load_input(file, base))
+  var images = load_inputs(files, base)
   images.insert(0, base)
   images
 }
 
 fn keep_base(base_file: cli.File, files: Files, out: cli.File) {
+  // Nothing is saved but the base that was named, and a checked edition for each of the files.
+  claim before save_all(_, _, saved) {
+    any load_with_base(from_base, from) returned images {
+      identical(from_base, base_file)
+        and identical(from, files)
+        and factor.keeps_the_base(images, saved)
+    }
+  }
+
+  claim before save_all(folder, saved_names, _) {
+    identical(folder, out) and saved_names.size == files.size
+  }
+
+  claim if succeeds { save_all returned _ }
+
   names = edition_names(files)
   images = load_with_base(base_file, files)
   kept = factor.keep(images) catch e {
@@ -335,6 +372,17 @@ fn run(command: Command) fails Failure {
   claim if succeeds and command is :build(_, _) { io.save returned _ }
   claim if succeeds and command is :verify(original, edition, options) {
     are_verified(original, edition, options.base)
+  }
+
+  // With --keep, no base is ever saved but the very bytes that were read from that file.
+  claim before save_all(_, _, saved) {
+    if command is :factor(_, options) and options.keep is some(base_file) {
+      came_from(saved.base, base_file)
+    }
+  }
+
+  claim before save_all(folder, _, _) {
+    command is :factor(_, options) and identical(folder, options.out)
   }
 
   match command {
