@@ -18,8 +18,8 @@ None.
 8. A kept base never changes by a byte, so every edition that shipped with it still works.
 9. An edition made for a kept base holds nothing that the base has an equal of. It holds everything
    else that its root leads to, once, however many inputs use it.
-10. That edition's bytes depend only on its original and the base, never on the other inputs or their
-    order. An unchanged original gives the very edition that shipped.
+10. That edition's bytes depend only on its original and the base, never on the other inputs or
+    their order. An unchanged original gives the very edition that shipped.
 
 ## Other rules
 - The format is our own (FORMAT.md), and there's no second version of it.
@@ -29,10 +29,10 @@ None.
   about one random accident in 4 billion. So does every swap of a record that ends in its own CRC-32
   for another of the same size, as after half an update. A base's fingerprint catches that swap, but
   whole images and editions have none.
-- A base with no fingerprint opens, and `--keep` gives it none. Two of those can be mistaken for each
-  other by such a swap.
-- `verify` may refuse an edition that has two copies of an unmarked object, though it reads the same.
-  `factor` never makes one.
+- A base with no fingerprint opens, and `--keep` gives it none. Two of those can be mistaken for
+  each other by such a swap.
+- `verify` may refuse an edition that has two copies of an unmarked object, though it reads the
+  same. `factor` never makes one.
 - An empty output folder is swapped, not filled. So `--out` can't be `.` or a link, and the folder
   loses its group and its access list.
 - A null link is allowed in any slot, and as the root.
@@ -40,9 +40,10 @@ None.
 - Several uses in one edition count as one toward `--min-editions`, and unreachable objects count as
   none. With fewer editions than that number, the base has the types and no objects.
 - The same images, in the same order, always give the same bytes.
-- An input's file name can't be base.img, have a control character, or be that of an unfinished save,
-  such as .partial-tree-of-out. No two can have the same file name. All of these exit with 2, before
-  any file is read, so an input named base.img does even if it's a base. A kept base may have any name.
+- An input's file name can't be base.img, have a control character, or be that of an unfinished
+  save, such as .partial-tree-of-out. No two can have the same file name. All of these exit with 2,
+  before any file is read, so an input named base.img does even if it's a base. A kept base may have
+  any name.
 - `factor` prints its table after saving. If that can't be printed it exits with 3, and the complete
   folder stays.
 - `build` replaces the file that `--out` names, unless that's the source.
