@@ -1,7 +1,10 @@
 # Notes
 
 ## Open questions about the spec
-None.
+- What should `--share` do with an object that's marked, or leads to a marked one? Its ticket puts
+  every object of the type in the base, but rules 2 and 3 forbid that for these. For now they stay in
+  their editions with no message, and the rest is shared as asked. No later edition could have used
+  them anyway. The other choice is to refuse the run.
 
 ## Rules that must always hold
 1. Each edition reads exactly as it did before: the same links, followed from its root, lead to the
@@ -11,7 +14,7 @@ None.
    never put in the base.
 4. Every link that's written lands on the start of an object of the right type.
 5. Equal objects are found even when they're on cycles. In a new base, each one that enough editions
-   use is stored just once, and in none of the editions.
+   use, or that `--share` puts there, is stored just once, and in none of the editions.
 6. A damaged image, or an edition with the wrong base, is refused and never misread, within the
    CRC-32's limit (below).
 7. A run that fails or is killed leaves no half-written set of images, and harms no input.
@@ -19,7 +22,11 @@ None.
 9. An edition made for a kept base holds nothing that the base has an equal of. It holds everything
    else that its root leads to, once, however many inputs use it.
 10. That edition's bytes depend only on its original and the base, never on the other inputs or
-    their order. An unchanged original gives the very edition that shipped.
+    their order. An unchanged original gives the very edition that shipped, even if the base was
+    made with `--share`.
+11. Every object of a type that `--share` names goes in the base, with all that it leads to, however
+    few editions use it. Only rules 2 and 3 hold one back, and what no root leads to is dropped.
+12. The order of the named types, or naming one twice, changes no byte of the output.
 
 ## Other rules
 - The format is our own (FORMAT.md), and there's no second version of it.
@@ -38,7 +45,11 @@ None.
 - A null link is allowed in any slot, and as the root.
 - Equal objects inside one edition are merged too, so only a marked object's address means anything.
 - Several uses in one edition count as one toward `--min-editions`, and unreachable objects count as
-  none. With fewer editions than that number, the base has the types and no objects.
+  none. With fewer editions than that number, the base has just the types and what `--share` adds.
+- An object that's held back from `--share` still passes it on: what it leads to goes in the base,
+  unless that's held back too. An unreachable object of a named type passes nothing on.
+- Names given to `--share` that the inputs don't declare exit with 2, and the message has them all,
+  sorted. They're looked at only once the inputs have been found good, and to have the same types.
 - The same images, in the same order, always give the same bytes.
 - An input's file name can't be base.img, have a control character, or be that of an unfinished
   save, such as .partial-tree-of-out. No two can have the same file name. All of these exit with 2,
