@@ -5,7 +5,9 @@ import ./compare
 import ./image { Image }
 import ./layout { Link, null }
 import ./payoff { Payoff }
+import ./pinning
 import ./rules
+import ./schema { ObjectType }
 import ./writer { TooLarge, Writer }
 
 // How many editions have to use an object for it to go in the base.
@@ -13,6 +15,9 @@ pub type Threshold = Int where it >= 2, "must be 2 or more"
 
 // The image at this index doesn't have the first one's types.
 pub data DifferentTypes { index: Size }
+
+// No type has any of these names. They're sorted, with no repeats.
+pub data UnknownTypes { names: List<Text> }
 
 // A base has equal objects at these two offsets.
 pub data EqualObjects { first: Size, second: Size }
@@ -63,8 +68,9 @@ spec fn is_counterpart(input: Image, edition: Image, base: Image) -> Bool {
 pub fn factor(
   originals: [Image],
   threshold: Threshold,
+  shared_types: [Text] = [],
   max_base_size: Size = layout.max_image_size,
-) -> Factored fails DifferentTypes | TooManyObjects | TooLarge {
+) -> Factored fails DifferentTypes | TooManyObjects | UnknownTypes | TooLarge {
   require originals.size > 0, every original in originals { original.kind == :whole }
   proved require every original in originals { rules.is_whole(original) }
   claim if succeeds { keeps_the_rules(originals, result) }
@@ -73,11 +79,21 @@ pub fn factor(
     fail DifferentTypes { index }
   }
 
+  // Too many objects is a fault of the inputs too, so it's found before a wrong name is.
   var packer = Packer(originals)
-  base_bytes = packer.pack_base(threshold, max_base_size)
+  is_named = named_types(originals[0].types, shared_types)
+  is_pinned = pinning.pinned_classes(originals, packer.classes, is_named)
+  base_bytes = packer.pack_base(threshold, is_pinned, max_base_size)
   base = image.open_base(base_bytes) catch damage { panic("the base is sound, but {damage}") }
   packed = List.filled_by(originals.size, edition => packer.pack_edition(edition, base.checksum()))
   read_all_back(originals, packed, base)
+}
+
+// Says of each type whether it's one of those named.
+fn named_types(types: [ObjectType], names: [Text]) -> List<Bool> fails UnknownTypes {
+  unknown = names.filter(name => not types.any(declared => declared.name == name))
+  if not unknown.is_empty() { fail UnknownTypes { names: Set.of(unknown).keys().sorted() } }
+  types.map(declared => names.has(declared.name))
 }
 
 // The first image is the base to keep. Each of the others is a whole image, which becomes an
@@ -151,8 +167,14 @@ fn Packer.new(originals: [Image]) -> Packer {
 
 // An edition that uses an object also uses all that it leads to. So whatever a shared object leads
 // to is shared too, and the base never has to point outside itself. A marked object is alone in its
-// class and has only one user, so it stays out, along with whatever leads to it.
-fn Packer.pack_base(edit self, threshold: Threshold, max_size: Size) -> List<u8> {
+// class and has only one user, so it stays out, along with whatever leads to it. A pinned class
+// needs just one user, and whatever it leads to is pinned too.
+fn Packer.pack_base(
+  edit self,
+  threshold: Threshold,
+  is_pinned: [Bool],
+  max_size: Size,
+) -> List<u8> {
   var out = Writer(:base, @originals[0].types, max_size), copies = List<Copied>()
   var user_counts = List.filled(@classes.count, u32(0))
   var last_users = List<u32?>.filled(@classes.count, none)
@@ -163,7 +185,8 @@ fn Packer.pack_base(edit self, threshold: Threshold, max_size: Size) -> List<u8>
       if last_users[class] == edition { continue }
       last_users[class] = edition
       user_counts[class] += 1
-      if user_counts[class] == threshold {
+      users_needed = if is_pinned[class] { 1 } else { threshold }
+      if user_counts[class] == users_needed {
         @links[class] = layout.base_link(out.add_like(original.object(from)))
         copies.push(Copied { edition, from, class })
       }

@@ -364,3 +364,63 @@ test "an edition's unreachable objects and second copies count as they would in 
   expect kept.payoff.total_with_new_base
     == total_after([sample(`a = n b c c; b = n "linked"; c = n "copied"`)])
 }
+
+// The root is `a`. Objects may have the type `n` or `s`, and --share names `s`.
+fn shared_placement(editions: [Str], threshold: Threshold = 2) -> List<Text> {
+  originals = editions.map(objects => {
+    source.build("type n *...\ntype s *...\nroot a\n" + objects.replace("; ", "\n"))
+  })
+
+  data_in(factor(originals, threshold, ["s"]))
+}
+
+test "a named type goes in the base with all that it leads to, whatever the threshold" {
+  objects = `a = n b d "top"; b = s c - "s"; c = n b "ring"; d = n c "other"`
+  expect shared_placement([objects], each(2, 3, 1 << 40)) == ["s ring", "top other"]
+  expect shared_placement([`a = s b "root"; b = n "leaf"`]) == ["root leaf", ""]
+}
+
+test "a named type's equal objects are stored once, and the rest is placed as usual" {
+  editions = [
+    `a = n b c d "A"; b = s "x"; c = s "x"; d = n "both"`,
+    `a = n b c d "B"; b = s "x"; c = s "y"; d = n "both"`,
+  ]
+
+  expect shared_placement(editions, 2) == ["x y both", "A", "B"]
+  expect shared_placement(editions, 3) == ["x y", "A both", "B both"]
+}
+
+test "what a named type leads to in one edition is shared by another that has its equal" {
+  editions = [`a = n b "A"; b = n "x"`, `a = s b "B"; b = n "x"`]
+  expect shared_placement(editions, 3) == ["x B", "A", ""]
+}
+
+test "an unreachable object of a named type is dropped, and takes nothing to the base" {
+  expect shared_placement([`a = n b "top"; b = n "x"; lost = s b "lost"`]) == ["", "top x"]
+}
+
+test "a marked object stays in its edition though its type is named, and what it leads to goes" {
+  objects = "a = n b \"top\"; {each("writable", "identity")} b = s c \"m\"; c = n \"leaf\""
+  expect shared_placement([objects]) == ["leaf", "top m"]
+  expect shared_placement([objects, objects], each(2, 3)) == ["leaf", "top m", "top m"]
+}
+
+test "what leads to a marked object stays in its edition, even round a cycle, and the rest goes" {
+  ring = `a = s b m x "1"; b = s c "2"; c = n a y "3"; x = n "x"; y = n y "y"`
+  expect shared_placement(["{ring}; {each("writable", "identity")} m = n z \"m\"; z = n \"z\""])
+    == ["x y z", "1 2 3 m"]
+}
+
+test "a named type has to be declared, and needn't have objects" {
+  original = source.build("type n\ntype spare\nroot a\na = n")
+  expect factor([original], 2, ["spare"]) == factor([original], 2)
+  name = each("N", "", "spar", "spares", "n ", "*", "n,spare")
+  expect factor([original], 2, ["n", name]) fails UnknownTypes(_)
+  expect factor([original, sample("a = n")], 2, [name]) fails DifferentTypes { index: 1 }
+}
+
+test "a base that's too large is refused, when it's a named type that makes it so" {
+  editions = [sample(`a = n "x"`), sample(`a = n "y"`)]
+  expect factor(editions, 2, ["n"], max_base_size: 76).base.bytes.size == 76
+  expect factor(editions, 2, ["n"], max_base_size: 75) fails TooLarge {}
+}

@@ -6,7 +6,7 @@ import io
 import system
 import ./classes { TooManyObjects }
 import ./compare
-import ./factor { DifferentTypes, EqualObjects, Factored, Threshold }
+import ./factor { DifferentTypes, EqualObjects, Factored, Threshold, UnknownTypes }
 import ./image { Damage, Image }
 import ./layout
 import ./listing
@@ -67,6 +67,10 @@ fn bad_input(file: cli.File, reason: Str) -> Failure {
 
 fn different_types(file: cli.File, wanted: cli.File) -> Failure {
   bad_input(file, "its types aren't those of {wanted.text()}")
+}
+
+fn unknown_types(names: [Text]) -> Failure {
+  Failure { trouble: :bad_usage, message: "--share: there's no type named {names.join(" or ")}" }
 }
 
 fn too_many_objects() -> Failure {
@@ -145,6 +149,7 @@ fn factor_files(files: Files, options: Factor) {
     fail match e {
       DifferentTypes(odd) => different_types(files[odd.index], files[0])
       TooManyObjects(_) => too_many_objects()
+      UnknownTypes(unknown) => unknown_types(unknown.names)
       TooLarge(reason) => bad_input(options.out, "{reason}")
     }
   }
