@@ -165,20 +165,24 @@ test "each edition reads as the model does, and holds just what it has to" (seed
 }
 
 // Tries every threshold, up to one that no object can meet.
-fn expect_as_modeled(family: Family) {
+fn expect_as_modeled(family: Family, names: [Text] = []) {
   equal = family.equal_pairs()
-  for threshold in 2..=max(family.roots.size + 1, 3) { expect_placement(family, equal, threshold) }
+  for threshold in 2..=max(family.roots.size + 1, 3) {
+    expect_placement(family, equal, threshold, names)
+  }
 }
 
-fn expect_placement(family: Family, equal: Set<(Int, Int)>, threshold: Threshold) {
-  Factored { base, editions } = factor(family.images(), threshold)
+fn expect_placement(family: Family, equal: Set<(Int, Int)>, threshold: Threshold, names: [Text]) {
+  Factored { base, editions } = factor(family.images(), threshold, names)
   reachable = family.reachable()
+  asked_for = family.asked_for(names).filter(node => family.fits_a_base(node))
   var base_links = Map<Int, Link>()
   for index, edition in editions {
     found = read_against(family, index, edition, base)
     for node, link in found {
       users = Set.of(reachable.filter(n => equal.has((node, n))).map(n => family.nodes[n].edition))
-      expect layout.is_in_base(link) == (users.size >= threshold)
+      is_asked_for = asked_for.any(n => equal.has((node, n)))
+      expect layout.is_in_base(link) == (users.size >= threshold or is_asked_for)
       if layout.is_in_base(link) { base_links[node] = link }
     }
 
@@ -423,4 +427,63 @@ test "a base that's too large is refused, when it's a named type that makes it s
   editions = [sample(`a = n "x"`), sample(`a = n "y"`)]
   expect factor(editions, 2, ["n"], max_base_size: 76).base.bytes.size == 76
   expect factor(editions, 2, ["n"], max_base_size: 75) fails TooLarge {}
+}
+
+test "with named types, each edition reads as the model does, and holds just the rest" (seed: u64) {
+  var rng = random.new(seed)
+  family = model.random_family(rng.next())
+  expect_as_modeled(family, family.random_names(edit rng))
+}
+
+test "a fixed set of random families has each kind of named object, and is factored as modeled" {
+  var seen = Map<Text, Int>()
+  for seed in u64(0)..100 {
+    family = model.random_family(seed)
+    expect_as_modeled(family, ["t0"])
+    for name in named_cases_in(family) { seen.increment(name) }
+  }
+
+  for name in ["unreachable", "marked", "leads to a marked one", "leads to another type"] {
+    expect (seen.get(name) else 0) >= 5
+  }
+}
+
+// The kinds of object that naming the type t0 meets.
+fn named_cases_in(family: Family) -> Set<Text> {
+  asked_for = family.asked_for(["t0"])
+  var cases = Set<Text>()
+  for number, node in family.nodes {
+    if not asked_for.has(number) {
+      if node.shape == 0 { cases.add("unreachable") }
+    } else if node.marks != layout.Marks {} {
+      cases.add("marked")
+    } else if not family.fits_a_base(number) {
+      cases.add("leads to a marked one")
+    } else if node.shape != 0 {
+      cases.add("leads to another type")
+    }
+  }
+
+  cases
+}
+
+test "the order of the named types, or naming one twice, changes no byte" (seed: u64) {
+  var rng = random.new(seed)
+  family = model.random_family(rng.next())
+  (originals, names) = (family.images(), family.random_names(edit rng))
+  var shuffled = names + names[..rng.below(names.size + 1)]
+  rng.shuffle(edit shuffled)
+  threshold = each(2, 3)
+  expect factor(originals, threshold, shuffled) == factor(originals, threshold, names)
+}
+
+test "a base with named types can be kept, and gives the editions that shipped" (seed: u64) {
+  var rng = random.new(seed)
+  family = model.random_family(rng.next())
+  originals = family.images()
+  count = 1 + rng.below(originals.size)
+  shipped = factor(originals[..count], each(2, 3), family.random_names(edit rng))
+  kept = keep([shipped.base].list() + originals)
+  expect kept.factored.base == shipped.base and kept.factored.editions[..count] == shipped.editions
+  expect kept.payoff == Payoff { unused_bytes: 0, total_with_new_base: total_after(originals) }
 }

@@ -137,8 +137,11 @@ pub fn Family.position_of(self, node: Int) -> Int {
 }
 
 // The nodes that some root leads to.
-pub fn Family.reachable(self) -> List<Int> {
-  var found = @roots.filter_map(root => root), next = 0
+pub fn Family.reachable(self) -> List<Int> { @led_to(@roots.filter_map(root => root)) }
+
+// These nodes, and all that they lead to.
+fn Family.led_to(self, take starts: List<Int>) -> List<Int> {
+  var found = starts, next = 0
   while next < found.size {
     for link in @nodes[found[next]].links {
       if link is some(target) { found.push_unique(target) }
@@ -148,6 +151,21 @@ pub fn Family.reachable(self) -> List<Int> {
   }
 
   found
+}
+
+// The nodes that --share asks for: each reachable one of a named type, and all that it leads to.
+pub fn Family.asked_for(self, names: [Text]) -> List<Int> {
+  @led_to(@reachable().filter(node => names.has("t{@nodes[node].shape}")))
+}
+
+// A base has no marked object, and has all that its objects lead to.
+pub fn Family.fits_a_base(self, node: Int) -> Bool {
+  @led_to([node]).all(target => @nodes[target].marks == Marks {})
+}
+
+// Any of the family's types, in any order, and maybe more than once.
+pub fn Family.random_names(self, edit rng: random.Rng) -> List<Text> {
+  List.filled_by(1 + rng.below(3), _ => "t{rng.below(@shapes.size)}")
 }
 
 // Takes every pair to be equal, and strikes pairs out until those that are left support each other.
