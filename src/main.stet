@@ -28,7 +28,10 @@ data Factor {
   out: cli.File,          // a new or empty folder for base.img and the editions
   threshold: Threshold?,  // share an object if N editions or more use it (2 by default)
   keep: cli.File?,        // make editions for this base; its own editions may be inputs too
-} where threshold is none or keep is none, "--min-editions can't be used with --keep"
+  share: List<Text>,      // put this type's objects in the base, with all that they lead to
+}
+  where threshold is none or keep is none, "--min-editions can't be used with --keep",
+    share.is_empty() or keep is none, "--share can't be used with --keep"
 
 data Verify {
   base: cli.File,  // the edition's base
@@ -45,7 +48,10 @@ data Show {
 Command is cli.Cli
 
 Factor is cli.Cli {
-  out as "-o --out FOLDER", threshold as "-m --min-editions N", keep as "-k --keep BASE"
+  out as "-o --out FOLDER",
+  threshold as "-m --min-editions N",
+  keep as "-k --keep BASE",
+  share as "-s --share TYPE"
 }
 
 Show is cli.Cli { base as "-b --base BASE" }
@@ -145,7 +151,7 @@ fn factor_files(files: Files, options: Factor) {
 
   names = edition_names(files)
   originals = load_originals(files)
-  factored = factor.factor(originals, options.threshold else 2) catch e {
+  factored = factor.factor(originals, options.threshold else 2, options.share) catch e {
     fail match e {
       DifferentTypes(odd) => different_types(files[odd.index], files[0])
       TooManyObjects(_) => too_many_objects()

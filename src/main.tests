@@ -196,6 +196,7 @@ table Concurrent | arguments: Str {
   factor         | "factor en.img de.img -o out"
   factor_others  | "factor en.img ja.img -o out"
   keep           | "factor ja.img -k out/base.img -o next"
+  share          | "factor en.img -s icon -o out"
   rebuild        | "build ja.txt -o en.img"
   show           | "show out/en.img -b out/base.img"
 }
@@ -212,6 +213,7 @@ test "every command refuses a damaged file, and says which" with scenarios {
     expect run_command("factor en.img de.img -o out").exit_code == 0
     (file, command) = each(
       ("de.img", "factor en.img de.img -o again"),
+      ("de.img", "factor en.img de.img -s unknown -o again"),
       ("de.img", "show de.img"),
       ("de.img", "verify de.img out/de.img -b out/base.img"),
       ("out/de.img", "show out/de.img -b out/base.img"),
@@ -412,4 +414,124 @@ test "factor --keep doesn't write into the folder that shipped" with scenarios {
 
 test "whatever fails, factor --keep leaves every image or none" with scenarios {
   with_shipped(() => check_all_or_nothing("factor v1/en.img nl.img -k v1/base.img -o v2"))
+}
+
+// English and German are built, and nothing has shipped.
+fn with_pendants(scene: fn()) {
+  ring = "world = mode world_icon joint"
+  scenarios.run(main, autostart: false, () => {
+    write_file("en.txt", pendant("Jog", "Speed", "STOP", ring))
+    write_file("de.txt", pendant("Tippen", "Tempo", "STOP", ring))
+    for name in ["en", "de"] {
+      expect run_command("build {name}.txt -o {name}.img") == CommandResult {}
+    }
+
+    scene()
+  })
+}
+
+test "one language ships with a type in its base, and the next one uses it" with scenarios {
+  with_pendants(() => {
+    shipped = """
+      image     objects before  after  bytes before  after
+      base.img               -      4             -    216
+      en.img                13      9           356    172
+      total                 13     13           356    388
+
+      """
+
+    expect run_command("factor en.img --share mode -o v1") == CommandResult { stdout: shipped }
+    expect run_command("show v1/base.img").stdout.count(" = mode ") == 2
+    expect run_command("show v1/base.img").stdout.count(" = icon ") == 2
+
+    added = """
+      image     objects before  after  bytes before  after
+      base.img               -      4             -    216
+      de.img                13      9           360    176
+      total                 13     13           360    392
+      unused bytes in the base: 0
+      total bytes with a new base: 392
+
+      """
+
+    expect run_command("factor de.img --keep v1/base.img -o v2") == CommandResult { stdout: added }
+    expect bytes_of("v2/base.img") == bytes_of("v1/base.img")
+    expect run_command("factor en.img --keep v1/base.img -o again").exit_code == 0
+    expect bytes_of("again/en.img") == bytes_of("v1/en.img")
+  })
+}
+
+test "--share adds to what enough editions use, in any order of its types" with scenarios {
+  with_pendants(() => {
+    texts = """
+      image     objects before  after  bytes before  after
+      base.img               -     11             -    324
+      en.img                13      4           356     96
+      de.img                13      4           360     96
+      total                 26     19           716    516
+
+      """
+
+    expect run_command("factor en.img de.img -s text -o v3") == CommandResult { stdout: texts }
+
+    stdout = """
+      image     objects before  after  bytes before  after
+      base.img               -      8             -    276
+      en.img                13      7           356    144
+      de.img                13      7           360    144
+      total                 26     22           716    564
+
+      """
+
+    expect run_command("factor en.img de.img -m 3 -s icon --share text -s icon -o v4")
+      == CommandResult { stdout }
+    expect run_command("factor en.img de.img -m 3 -s text -s icon -o again")
+      == CommandResult { stdout }
+    for name in ["base", "en", "de"] {
+      expect bytes_of("again/{name}.img") == bytes_of("v4/{name}.img")
+    }
+  })
+}
+
+test "--share leaves the writable limit in its edition, with what leads to it" with scenarios {
+  with_pendants(() => {
+    stdout = """
+      image     objects before  after  bytes before  after
+      base.img               -     10             -    308
+      en.img                13      3           356     80
+      total                 13     13           356    388
+
+      """
+
+    expect run_command("factor en.img -s {each("menu", "item")} -s state -o v1")
+      == CommandResult { stdout }
+    expect run_command("verify en.img v1/en.img -b v1/base.img") == CommandResult {}
+  })
+}
+
+test "factor --share says what's wrong, and writes nothing" with scenarios {
+  with_shipped(() => {
+    write_file("other.txt", "type text\nroot -\n")
+    expect run_command("build other.txt -o other.img").exit_code == 0
+    for (arguments, expected) in [
+      ("en.img de.img -s icon -s Mode", refusal(2, "--share: there's no type named Mode")),
+      ("en.img -s b -s icon -s a -s b", refusal(2, "--share: there's no type named a or b")),
+      ("en.img -s icon,text", refusal(2, "--share: there's no type named icon,text")),
+      ("en.img other.img -s Mode", refusal(1, "other.img: its types aren't those of en.img")),
+      ("other.img en.img -s icon", refusal(1, "en.img: its types aren't those of other.img")),
+      ("en.img de.txt -s 'no name'", refusal(1, "de.txt: this isn't an image")),
+      ("en.img fr.img -s Mode", refusal(2, "fr.img: no such file or folder")),
+      (
+        "de.img -s icon --keep v1/base.img",
+        refusal(2, "--share can't be used with --keep (see --help)"),
+      ),
+    ] {
+      expect run_command("factor -o v5 {arguments}") == expected
+      expect read_file_bytes("v5/base.img") is none
+    }
+  })
+}
+
+test "whatever fails, factor --share leaves every image or none" with scenarios {
+  with_pendants(() => check_all_or_nothing("factor en.img -s mode -o v1"))
 }
