@@ -17,13 +17,14 @@ import zlib
 PROGRAM = os.environ["PROGRAM"]
 SIZE = int(sys.argv[1]) if len(sys.argv) > 1 else 40_000
 WRITABLE = 1
+ICON = 1 << 2  # The second type, where it goes in an object's first word.
 
-# One type, `n`, which is a list of links to any type.
-TYPES = struct.pack("<5I4s", 1, 1, 1, 1, 0xFFFFFFFF, b"n")
+# Two types: `n`, which is a list of links to any type, and `icon`, which has no links.
+TYPES = struct.pack("<5I4s3I4s", 2, 1, 1, 1, 0xFFFFFFFF, b"n", 4, 0, 0, b"icon")
 
 
 def encode(objects):
-    """Each object is (marks, links, data), a link is an index, and the first is the root."""
+    """Each object is (type and marks, links, data). A link is an index, and the root is 0."""
     offsets, at = [], 28 + len(TYPES)
     for _, links, data in objects:
         offsets.append(at)
@@ -89,13 +90,13 @@ def expect_kept(name, files):
         shutil.rmtree(out)
 
 
-def run_case(name, editions, base_count, edition_count):
+def run_case(name, editions, base_count, edition_count, *options):
     files = [f"{name}{n}.img" for n in range(len(editions))]
     for file, objects in zip(files, editions):
         with open(file, "wb") as out:
             out.write(encode(objects))
 
-    factor(name, *files)
+    factor(name, *files, *options)
     expect_kept(name, files)
 
     base = decode(open(f"{name}/base.img", "rb").read())
@@ -136,7 +137,7 @@ def menus(language):
             objects += [
                 (0, [at + 1, at + 2, at + 3], b""),
                 (0, [], b"label %s in language %d" % (name, language if is_translated else -1)),
-                (0, [], b"icon " + name.ljust(60)),
+                (ICON, [], b"icon " + name.ljust(60)),
                 (0, [at + 4], b"on " + name),
                 (0, [at + 3], b"off"),
             ]
@@ -170,3 +171,16 @@ run_case("chain", [chain(b"a"), chain(b"b")], 0, SIZE + 1)
 
 # An object with as many links as the format allows, all to itself.
 run_case("wide", [[(0, [0] * 0xFFFFF, b"")]] * 2, 1, 0)
+
+# One language ships with its icons in the base, and the next one finds them there.
+icons = SIZE // 100 * 20
+run_case("icons", [menus(0)], icons, len(menus(0)) - icons, "--share", "icon")
+add_to("icons", menus(1), len(menus(1)) - icons, 0)
+
+# With every type named, an edition has just its writable objects and what leads to them.
+run_case("all-menus", [menus(0), menus(1)], len(menus(0)) + own - 4, 2, "-s", "n", "-s", "icon")
+run_case("all-chain", [chain(b"a"), chain(b"b")], 2 * (SIZE + 1), 0, "-s", "n")
+run_case("all-wide", [[(0, [0] * 0xFFFFF, b"")]], 1, 0, "-s", "n")
+tied = tangle() + [(WRITABLE, [SIZE + 1], b"setting"), (0, [], b"default")]
+tied[SIZE // 2][1].append(SIZE)
+run_case("all-tied", [tied], 1, SIZE + 1, "-s", "n")
