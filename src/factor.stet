@@ -33,6 +33,12 @@ pub spec fn keeps_the_rules(originals: [Image], factored: Factored) -> Bool {
     }
 }
 
+pub spec fn declares_all(types: [ObjectType], names: [Text]) -> Bool {
+  every name in names {
+    any declared in types { declared.name == name }
+  }
+}
+
 // What `keep` takes: a base, and then inputs that are each whole or an edition of that base.
 pub spec fn is_base_and_inputs(images: [Image]) -> Bool {
   images.size > 0
@@ -74,6 +80,9 @@ pub fn factor(
   require originals.size > 0, every original in originals { original.kind == :whole }
   proved require every original in originals { rules.is_whole(original) }
   claim if succeeds { keeps_the_rules(originals, result) }
+  claim if succeeds {
+    every original in originals { declares_all(original.types, shared_types) }
+  }
 
   if originals.find_where(original => original.types != originals[0].types) is some(index) {
     fail DifferentTypes { index }
@@ -91,6 +100,13 @@ pub fn factor(
 
 // Says of each type whether it's one of those named.
 fn named_types(types: [ObjectType], names: [Text]) -> List<Bool> fails UnknownTypes {
+  claim succeeds == declares_all(types, names)
+  claim if succeeds {
+    result.size == types.size and every n in 0..types.size {
+      result[n] == any name in names { name == types[n].name }
+    }
+  }
+
   unknown = names.filter(name => not types.any(declared => declared.name == name))
   if not unknown.is_empty() { fail UnknownTypes { names: Set.of(unknown).keys().sorted() } }
   types.map(declared => names.has(declared.name))

@@ -142,6 +142,14 @@ fn factor_files(files: Files, options: Factor) {
     last factor.factor returned checked and identical(saved, checked)
   }
 
+  // Nothing is saved unless every input declares every type that --share names.
+  claim before save_all(_, _, _) {
+    any load_originals(from) returned originals {
+      identical(from, files)
+        and every original in originals { factor.declares_all(original.types, options.share) }
+    }
+  }
+
   // It goes to the folder that was named, with a name for every edition.
   claim before save_all(folder, saved_names, _) {
     identical(folder, options.out) and saved_names.size == files.size
