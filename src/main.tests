@@ -1,9 +1,10 @@
 // These tests run the real main on a simulated machine.
 import crc
+import file_details
 import shlex
 import server/scenarios {
   CommandResult, check_all_or_nothing, check_concurrent, read_file, read_file_bytes, run_command,
-  write_file, main_host,
+  write_file, main_host, set_disk_fault, start_command, wait_for,
 }
 import ./samples
 
@@ -534,4 +535,65 @@ test "factor --share says what's wrong, and writes nothing" with scenarios {
 
 test "whatever fails, factor --share leaves every image or none" with scenarios {
   with_pendants(() => check_all_or_nothing("factor en.img -s mode -o v1"))
+}
+
+// Kills a `factor -o out` once it has written its images, and returns the folder that they're in.
+fn kill_a_save() -> Text {
+  set_disk_fault(:slow(1s))
+  killed = start_command("factor en.img de.img -o out")
+  wait_for(10m, () => unfinished_tree() is not none)
+  killed.signal(:kill)
+  _ = killed.wait_for_exit(10m)
+  set_disk_fault(:ok)
+  unfinished_tree() else panic("a killed run leaves its images")
+}
+
+fn unfinished_tree() -> Text? {
+  files = main_host().edit_disk((edit disk) => disk.files.keys())
+  last = try files.first_where(file => file.starts_with(".partial") and file.ends_with("/de.img"))
+  last.trim_suffix("/de.img")
+}
+
+fn make_link(at: Str, target: Str) {
+  main_host()
+    .run_function(() => file_details.make_symlink(system.any_path(target), system.any_path(at)))
+}
+
+fn is_folder(name: Str) -> Bool { main_host().edit_disk((edit disk) => disk.is_folder(name)) }
+
+fn in_leftovers(file: Str) -> CommandResult {
+  refusal(2, "{file}: this is among the leftovers of an unfinished save, so copy it out first")
+}
+
+test "a kept base in a killed run's leftovers is refused, and outlives a full disk" with scenarios {
+  with_shipped(() => {
+    base = "{kill_a_save()}/base.img"
+    main_host().edit_disk((edit disk) => disk.free_bytes = 0)
+    result = run_command("factor nl.img --keep {base} -o out")
+    expect read_file_bytes(base) == bytes_of("v1/base.img")
+    expect result == in_leftovers(base)
+  })
+}
+
+test "an input in the leftovers is refused, even through a link" with scenarios {
+  with_shipped(() => {
+    input = "{kill_a_save()}/nl.img"
+    write_file(input, bytes_of("nl.img"))
+    make_link("link.img", input)
+    result = run_command("factor en.img link.img -o out")
+    expect read_file_bytes(input) == bytes_of("nl.img")
+    expect result == in_leftovers("link.img") and not is_folder("out")
+  })
+}
+
+// What a killed `build -o en.img` leaves, and the next one removes.
+const unfinished_image = ".en.img.25d4fc1ee6b37ae3.saving~"
+
+test "build doesn't remove a source that has the name of its own leftovers" with scenarios {
+  with_shipped(() => {
+    write_file(unfinished_image, bytes_of("de.txt"))
+    result = run_command("build {unfinished_image} -o en.img")
+    expect read_file_bytes(unfinished_image) == bytes_of("de.txt")
+    expect result == in_leftovers(unfinished_image)
+  })
 }
