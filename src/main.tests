@@ -597,3 +597,87 @@ test "build doesn't remove a source that has the name of its own leftovers" with
     expect result == in_leftovers(unfinished_image)
   })
 }
+
+// Each way to give a file to a command. The file is a copy of `like`, and goes in place of FILE.
+table Given  | like: Str     | command: Str {
+  only_input | "nl.img"      | "factor FILE -o out"
+  last_input | "nl.img"      | "factor en.img FILE -s icon -o out"
+  elsewhere  | "nl.img"      | "factor FILE -o other"
+  kept_base  | "v1/base.img" | "factor nl.img -k FILE -o out"
+  kept_input | "nl.img"      | "factor v1/de.img FILE -k v1/base.img -o out"
+  edition    | "v1/de.img"   | "factor FILE nl.img -k v1/base.img -o out"
+  source     | "de.txt"      | "build FILE -o en.img"
+  original   | "de.img"      | "verify FILE v1/de.img -b v1/base.img"
+  shown      | "de.img"      | "show FILE"
+}
+
+// Where a file really is.
+type Place = ordinary | lookalike | in_leftovers | in_unfinished_tree | unfinished_image
+
+fn path_at(place: Place, tree: Str) -> Text {
+  match place {
+    :ordinary => "v1/given"
+    :lookalike => "my.partial-tree-of-out/given"
+    :in_leftovers => ".partial-tree-of-out/given"
+    :in_unfinished_tree => "{tree}/given"
+    :unfinished_image => unfinished_image
+  }
+}
+
+type Naming = direct | absolute | roundabout | by_link | by_two_links | by_linked_folder
+
+// Makes any links that it takes, and returns the name to give for the file at this path.
+fn name_for(path: Str, naming: Naming) -> Text {
+  (folder, some(name)) = "./{path}".cut_last('/') else panic("it has a slash")
+  match naming {
+    :direct => path
+    :absolute => "/here/{path}"
+    :roundabout => ".partial-tree-of-out/../v1/..//./{path}"
+    :by_link => {
+      make_link("link", path)
+      "link"
+    }
+    :by_two_links => {
+      make_link("v1/first", "../second")
+      make_link("second", "/here/{path}")
+      "v1/first"
+    }
+    :by_linked_folder => {
+      make_link("linked", folder)
+      "linked/{name}"
+    }
+  }
+}
+
+test "no run removes or changes a file that it's given, wherever that is and however it's named" (
+  given: Given,
+  place: Place,
+  naming: Naming,
+  is_disk_full: Bool,
+) with scenarios {
+  with_shipped(() => {
+    path = path_at(place, kill_a_save())
+    write_file(path, bytes_of(given.like))
+    file = name_for(path, naming)
+    if is_disk_full { main_host().edit_disk((edit disk) => disk.free_bytes = 0) }
+    before = main_host().edit_disk((edit disk) => copy disk.files)
+    result = run_command(given.command.replace("FILE", file))
+    expect read_file_bytes(path) == bytes_of(given.like)
+
+    is_refused = match given {
+      :original | :shown => false
+      :source => place is :unfinished_image
+      else => place is not :ordinary | :lookalike
+    }
+
+    if is_refused {
+      is_bad_name = file.ends_with(unfinished_image) and given is not :kept_base | :source
+      bad_name = refusal(2, "an edition can't be named {unfinished_image}")
+      expect result == if is_bad_name { bad_name } else { in_leftovers(file) }
+      expect main_host().edit_disk((edit disk) => disk.files == before)
+    } else {
+      expect result.exit_code
+        == if is_disk_full and given is not :original | :shown { 3 } else { 0 }
+    }
+  })
+}
