@@ -17,7 +17,8 @@
    use, or that `--share` puts there, is stored just once, and in none of the editions.
 6. A damaged image, or an edition with the wrong base, is refused and never misread, within the
    CRC-32's limit (below).
-7. A run that fails or is killed leaves no half-written set of images, and harms no input.
+7. A run that fails or is killed leaves no half-written set of images. No run, whether it succeeds
+   or fails, removes or changes a file that it was given to read.
 8. A kept base never changes by a byte, so every edition that shipped with it still works.
 9. An edition made for a kept base holds nothing that the base has an equal of. It holds everything
    else that its root leads to, once, however many inputs use it.
@@ -54,11 +55,16 @@
 - An input's file name can't be base.img, have a control character, or be that of an unfinished
   save, such as .partial-tree-of-out. No two can have the same file name. All of these exit with 2,
   before any file is read, so an input named base.img does even if it's a base. A kept base may have
-  any name.
+  any name but that of a killed `build`'s file (below).
 - `factor` prints its table after saving. If that can't be printed it exits with 3, and the complete
   folder stays.
 - `build` replaces the file that `--out` names, unless that's the source.
-- A killed `factor` may leave a folder named .partial-tree-of-FOLDER, which the next run removes.
+- A killed `factor` may leave a folder named .partial-tree-of-FOLDER, and a killed `build` a file
+  named .IMAGE.HASH.saving~. The next save to the same place removes it.
+- `factor` exits with 2 for an input or a kept base that's in any such folder, or is such a file,
+  before it reads any. What counts is where the path really leads. A hard link from outside is safe,
+  and is accepted.
+- `build` exits with 2 for a good source that's such a file. It accepts one in such a folder.
 - One run takes fewer than 2^32 - 2 objects in all, counting a kept base's, and fails if a new base
   would reach 4 GiB. The total that `--keep` prints for a new base ignores that limit.
 - With `--keep`, an input that's an edition only has to open with the base. It's copied even if

@@ -9,6 +9,7 @@ import ./compare
 import ./factor { DifferentTypes, EqualObjects, Factored, Threshold, UnknownTypes }
 import ./image { Damage, Image }
 import ./layout
+import ./leftovers
 import ./listing
 import ./rules
 import ./source
@@ -101,6 +102,19 @@ fn read_image(file: cli.File) -> List<u8> {
   }
 }
 
+// A save removes an earlier one's leftovers, so an input there would be lost.
+fn refuse_leftover(file: cli.File, is_leftover: fn(Str) -> Bool) {
+  real_path = io.real_path(file.path()) catch e {
+    if e.reason is :missing { return }  // It's a pipe, or else reading it will fail.
+    fail file_failure(:unreadable, e)
+  }
+
+  if is_leftover(real_path) {
+    reason = "this is among the leftovers of an unfinished save, so copy it out first"
+    fail Failure { trouble: :bad_usage, message: "{file.text()}: {reason}" }
+  }
+}
+
 // The image is what a read of this file returned.
 spec fn came_from(image: Image, file: cli.File) -> Bool {
   any read_image(from) returned bytes { identical(from, file) and bytes == image.bytes }
@@ -158,6 +172,7 @@ fn factor_files(files: Files, options: Factor) {
   claim if succeeds { save_all returned _ }
 
   names = edition_names(files)
+  for file in files { refuse_leftover(file, leftovers.is_leftover) }
   originals = load_originals(files)
   factored = factor.factor(originals, options.threshold else 2, options.share) catch e {
     fail match e {
@@ -230,6 +245,8 @@ fn keep_base(base_file: cli.File, files: Files, out: cli.File) {
   claim if succeeds { save_all returned _ }
 
   names = edition_names(files)
+  refuse_leftover(base_file, leftovers.is_leftover)
+  for file in files { refuse_leftover(file, leftovers.is_leftover) }
   images = load_with_base(base_file, files)
   kept = factor.keep(images) catch e {
     fail match e {
@@ -351,6 +368,7 @@ fn build(file: cli.File, out: cli.File) {
     fail Failure { trouble: :bad_usage, message: "--out is the source itself" }
   }
 
+  refuse_leftover(file, leftovers.is_unfinished_file)
   io.save(out.path(), built.bytes) catch e { fail file_failure(:unwritable, e) }
 }
 

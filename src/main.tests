@@ -586,6 +586,31 @@ test "an input in the leftovers is refused, even through a link" with scenarios 
   })
 }
 
+test "the leftovers stay when a half-written image or a link in them is given" with scenarios {
+  with_shipped(() => {
+    tree = kill_a_save()
+    write_file("{tree}/half.img", bytes_of("nl.img")[..100])
+    expect run_command("factor {tree}/half.img -o out") == in_leftovers("{tree}/half.img")
+    expect run_command("factor {tree}/fr.img -o out")
+      == refusal(2, "{tree}/fr.img: no such file or folder")
+
+    // The limits let no link lead out of the leftovers that a run would remove.
+    make_link("{tree}/link.img", "/here/nl.img")
+    expect run_command("factor {tree}/link.img -o out")
+      == refusal(2, "{tree}/link.img: access is denied")
+    expect unfinished_tree() == tree
+  })
+}
+
+test "once a base is copied out, it's kept and the leftovers are removed" with scenarios {
+  with_shipped(() => {
+    name = each("rescued.img", ".partial-tree-of-old")
+    write_file(name, bytes_of("{kill_a_save()}/base.img"))
+    expect run_command("factor nl.img -k {name} -o out").exit_code == 0
+    expect bytes_of(name) == bytes_of("out/base.img") and not is_folder(".partial-tree-of-out")
+  })
+}
+
 // What a killed `build -o en.img` leaves, and the next one removes.
 const unfinished_image = ".en.img.25d4fc1ee6b37ae3.saving~"
 
@@ -659,7 +684,7 @@ test "no run removes or changes a file that it's given, wherever that is and how
     path = path_at(place, kill_a_save())
     write_file(path, bytes_of(given.like))
     file = name_for(path, naming)
-    if is_disk_full { main_host().edit_disk((edit disk) => disk.free_bytes = 0) }
+    if is_disk_full { set_disk_fault(:full, optional: true) }
     before = main_host().edit_disk((edit disk) => copy disk.files)
     result = run_command(given.command.replace("FILE", file))
     expect read_file_bytes(path) == bytes_of(given.like)
@@ -676,8 +701,8 @@ test "no run removes or changes a file that it's given, wherever that is and how
       expect result == if is_bad_name { bad_name } else { in_leftovers(file) }
       expect main_host().edit_disk((edit disk) => disk.files == before)
     } else {
-      expect result.exit_code
-        == if is_disk_full and given is not :original | :shown { 3 } else { 0 }
+      saves = given is not :original | :shown
+      expect result.exit_code == if saves and is_disk_full { 3 } else { 0 }
     }
   })
 }

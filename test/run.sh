@@ -34,6 +34,27 @@ do
 done
 rm disk.img
 
+# Runs the program, which has to exit with this code and have these words in its message.
+refused() {
+  code=$1 words=$2 status=0
+  shift 2
+  "$PROGRAM" "$@" 2> message || status=$?
+  grep -F "$words" message > /dev/null
+  [ $status = "$code" ]
+}
+
+# An input may come from a pipe, but not from a killed run's leftovers, even by a descriptor.
+cat en.img | "$PROGRAM" factor /dev/stdin --keep out/base.img -o piped
+cmp piped/stdin out/en.img
+cat out/base.img | "$PROGRAM" factor en.img --keep /dev/stdin -o piped-base
+cmp piped-base/en.img out/en.img
+cat "$examples/en.txt" | "$PROGRAM" build /dev/stdin -o piped.img
+cmp piped.img en.img
+mkdir .partial-tree-of-no
+cp en.img .partial-tree-of-no
+refused 2 "copy it out first" factor /dev/stdin -o no < .partial-tree-of-no/en.img
+(cd .partial-tree-of-no && refused 2 "copy it out first" factor en.img -o ../no)
+
 # Output that's lost is a failure, though the folder has been saved by then.
 if [ -c /dev/full ]; then
   for command in "show en.img" "factor en.img de.img ja.img -o saved"; do
