@@ -706,3 +706,16 @@ test "no run removes or changes a file that it's given, wherever that is and how
     }
   })
 }
+
+fn not_replaced(file: Str, kind: Str) -> CommandResult {
+  refusal(2, "{file}: this is {kind}, so it won't be replaced")
+}
+
+test "build doesn't replace a base or an edition that has shipped" with scenarios {
+  with_shipped(() => {
+    (file, kind) = each(("v1/base.img", "a base"), ("v1/en.img", "an edition"))
+    result = run_command("build de.txt -o {file}")
+    expect run_command("verify en.img v1/en.img --base v1/base.img") == CommandResult {}
+    expect result == not_replaced(file, kind)
+  })
+}
