@@ -719,3 +719,55 @@ test "build doesn't replace a base or an edition that has shipped" with scenario
     expect result == not_replaced(file, kind)
   })
 }
+
+type Harm = unharmed | cut(size: Offset) | flipped(at: Offset, bit: Bit) | added_to
+type Offset = Int where 0 <= it < 40
+type Bit = Int where 0 <= it < 8
+
+table Found | file: Str {
+  base      | "v1/base.img"
+  edition   | "v1/en.img"
+  whole     | "en.img"
+  text      | "en.txt"
+}
+
+// What a header says that its file is, if it's one that has to stay. This is from FORMAT.md.
+fn shipped_kind(bytes: [u8]) -> Str? {
+  if not bytes.starts_with("OBME") { return none }
+  match try bytes.le16(10) {
+    1 => "a base"
+    2 => "an edition"
+    else => none
+  }
+}
+
+test "no command replaces a base or an edition at its output, and build replaces all else" (
+  found: Found,
+  harm: Harm,
+  naming: Naming,
+) with scenarios {
+  with_shipped(() => {
+    var bytes = bytes_of(found.file)
+    match harm {
+      :unharmed => {}
+      :cut(size) => bytes.truncate(size)
+      :flipped(at, bit) => bytes[at] ^= u8(1) << bit
+      :added_to => bytes.push(0)
+    }
+
+    make_folder(".partial-tree-of-out")
+    write_file("v1/found", bytes)
+    out = name_for("v1/found", naming)
+    for options in ["", "-s icon", "-k v1/base.img"] {
+      expect run_command("factor nl.img {options} -o {out}").exit_code == 3
+      expect bytes_of("v1/found") == bytes
+    }
+
+    result = run_command("build de.txt -o {out}")
+    if shipped_kind(bytes) is some(kind) {
+      expect bytes_of("v1/found") == bytes and result == not_replaced(out, kind)
+    } else {
+      expect bytes_of("v1/found") == bytes_of("de.img") and result == CommandResult {}
+    }
+  })
+}
