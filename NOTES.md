@@ -28,6 +28,7 @@
 11. Every object of a type that `--share` names goes in the base, with all that it leads to, however
     few editions use it. Only rules 2 and 3 hold one back, and what no root leads to is dropped.
 12. The order of the named types, or naming one twice, changes no byte of the output.
+13. No command replaces a base or an edition that it finds at its output.
 
 ## Other rules
 - The format is our own (FORMAT.md), and there's no second version of it.
@@ -58,7 +59,9 @@
   any name but that of a killed `build`'s file (below).
 - `factor` prints its table after saving. If that can't be printed it exits with 3, and the complete
   folder stays.
-- `build` replaces the file that `--out` names, unless that's the source.
+- `build` replaces the file that `--out` names, unless that's the source, a base or an edition. It
+  knows those two by `OBME` and the kind at byte 10, whatever the version and the rest say. A file
+  that it can't read might be one, so it's left, with exit code 3. A pipe or a device isn't read.
 - A killed `factor` may leave a folder named .partial-tree-of-FOLDER, and a killed `build` a file
   named .IMAGE.HASH.saving~. The next save to the same place removes it.
 - `factor` exits with 2 for an input or a kept base that's in any such folder, or is such a file,

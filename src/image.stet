@@ -73,6 +73,13 @@ pub fn declared_kind(bytes: [u8]) -> Kind? {
   Kind.all.first_where(kind => kind.code == code)
 }
 
+// The kind of a file that begins as a base or an edition does, whatever comes after that.
+pub fn shipped_kind(header: [u8]) -> Kind? {
+  if not header.starts_with(layout.magic) { return none }
+  kind = try declared_kind(header)
+  if kind == :whole { none } else { kind }
+}
+
 pub fn open_whole(take bytes: List<u8>) -> Image fails Damage {
   claim never panics
   claim if succeeds { result.bytes == old bytes and rules.is_whole(result) }

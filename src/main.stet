@@ -352,7 +352,7 @@ fn build(file: cli.File, out: cli.File) {
     }
   }
 
-  claim if succeeds { io.save returned _ }
+  claim if succeeds { io.save returned _ or io.save_new returned _ }
 
   contents = read_source(file)
   text = contents.utf8() else fail bad_input(file, "this isn't UTF-8 text")
@@ -369,7 +369,33 @@ fn build(file: cli.File, out: cli.File) {
   }
 
   refuse_leftover(file, leftovers.is_unfinished_file)
-  io.save(out.path(), built.bytes) catch e { fail file_failure(:unwritable, e) }
+  save_image(out, built) catch io.Error(e) { fail file_failure(:unwritable, e) }
+}
+
+// A base or an edition may have shipped. Only the header counts, so a damaged one stays too.
+fn save_image(out: cli.File, built: Image) {
+  if save_if_free(out, built) { return }
+  if image.shipped_kind(read_header(out)) is some(kind) {
+    message = "{out.text()}: this is {kind.description}, so it won't be replaced"
+    fail Failure { trouble: :bad_usage, message }
+  }
+
+  io.save(out.path(), built.bytes)
+}
+
+// A `factor` may put a base at a free name at any moment, so this save replaces nothing.
+fn save_if_free(out: cli.File, built: Image) -> Bool {
+  if io.stat_no_follow(out.path()) is not none { return false }
+  io.save_new(out.path(), built.bytes) catch io.Error { reason: :exists, .. } { return false }
+  true
+}
+
+// As much of a header as the file has. A pipe or a device isn't read, as that could hang or lose
+// data.
+fn read_header(file: cli.File) -> List<u8> {
+  found = io.stat(file.path()) else return []
+  if found.kind is not :file or found.size == 0 { return [] }
+  io.open(file.path()).reader(max_bytes: layout.header_size).read_all()
 }
 
 fn show(file: cli.File, base_file: cli.File?) {
@@ -402,11 +428,13 @@ fn run(command: Command) fails Failure {
     file_trees.save_tree_with,
     file_trees.TreeWriter.add_file,
     io.save,
+    io.save_new,
   ]
   claim before file_trees.save_tree_with(_, _, _) { command is :factor(_, _) }
   claim before io.save(_, _, _) { command is :build(_, _) }
+  claim before io.save_new(_, _, _) { command is :build(_, _) }
   claim if succeeds and command is :factor(_, _) { file_trees.save_tree_with returned _ }
-  claim if succeeds and command is :build(_, _) { io.save returned _ }
+  claim if succeeds and command is :build(_, _) { io.save returned _ or io.save_new returned _ }
   claim if succeeds and command is :verify(original, edition, options) {
     are_verified(original, edition, options.base)
   }

@@ -46,7 +46,7 @@ test "build says what's wrong, and writes nothing" with scenarios {
 }
 
 test "whatever fails, build leaves the old image or the new one" with scenarios {
-  with_examples(() => check_all_or_nothing("build de.txt -o en.img"))
+  with_examples(() => check_all_or_nothing("build de.txt -o {each("en.img", "new.img")}"))
 }
 
 test "show prints an image, and refuses what isn't one" with scenarios {
@@ -720,6 +720,30 @@ test "build doesn't replace a base or an edition that has shipped" with scenario
   })
 }
 
+test "build reports a fault in its source first, and leaves an output that it can't read"
+    with scenarios {
+  with_shipped(() => {
+    before = bytes_of("v1/base.img")
+    write_file("typo.txt", "type text\nroot a\na = txt\n")
+    expect run_command("build typo.txt -o v1/base.img")
+      == refusal(1, "typo.txt: line 3: there's no type named txt")
+
+    main_host().run_function(() => file_details.chmod("v1/base.img", 0o200))
+    expect run_command("build de.txt -o v1/base.img") == refusal(3, "v1/base.img: access is denied")
+    expect bytes_of("v1/base.img") == before
+  })
+}
+
+test "a base's header is known by its first 12 bytes, whatever its version" with scenarios {
+  with_shipped(() => {
+    header = "OBME....{each("\u{1}", "\u{2}")}\0\u{1}\0"
+    write_file("stub", header)
+    expect run_command("build de.txt -o stub") == not_replaced("stub", "a base")
+    write_file("stub", each(header[..11], header.replace("OBME", "OBMF")))
+    expect run_command("build de.txt -o stub") == CommandResult {}
+  })
+}
+
 type Harm = unharmed | cut(size: Offset) | flipped(at: Offset, bit: Bit) | added_to
 type Offset = Int where 0 <= it < 40
 type Bit = Int where 0 <= it < 8
@@ -769,5 +793,22 @@ test "no command replaces a base or an edition at its output, and build replaces
     } else {
       expect bytes_of("v1/found") == bytes_of("de.img") and result == CommandResult {}
     }
+  })
+}
+
+test "two builds of one new image both succeed" with scenarios {
+  with_examples(() => check_concurrent("build de.txt -o new.img", "build ja.txt -o new.img"))
+}
+
+test "build doesn't replace a base that factor saves meanwhile" with scenarios {
+  with_examples(() => {
+    check_concurrent("build ja.txt -o out/base.img", "factor en.img de.img -o out")
+
+    // An empty folder may be swapped away just as build has opened it, and then build saves
+    // nothing.
+    make_folder("empty")
+    check_concurrent("build ja.txt -o empty/base.img", "factor en.img de.img -o empty", busy: [
+      "no such file or folder",
+    ])
   })
 }

@@ -55,6 +55,18 @@ cp en.img .partial-tree-of-no
 refused 2 "copy it out first" factor /dev/stdin -o no < .partial-tree-of-no/en.img
 (cd .partial-tree-of-no && refused 2 "copy it out first" factor en.img -o ../no)
 
+# build still writes to a device, but not over a base that a descriptor leads to.
+"$PROGRAM" build "$examples/en.txt" -o /dev/null
+"$PROGRAM" build "$examples/en.txt" -o /dev/stdout | cmp - en.img
+"$PROGRAM" build "$examples/en.txt" -o /dev/stdout > twice.img
+"$PROGRAM" build "$examples/en.txt" -o /dev/stdout >> twice.img
+cat en.img en.img | cmp - twice.img
+refused 2 "this is a base" build "$examples/en.txt" -o /dev/stdout >> out/base.img
+refused 2 "this is an edition" build "$examples/en.txt" -o /dev/fd/3 3<> out/en.img
+diff -r out again
+mkfifo pipe
+refused 3 "it's a pipe" build "$examples/en.txt" -o pipe
+
 # Output that's lost is a failure, though the folder has been saved by then.
 if [ -c /dev/full ]; then
   for command in "show en.img" "factor en.img de.img ja.img -o saved"; do
