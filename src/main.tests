@@ -812,3 +812,26 @@ test "build doesn't replace a base that factor saves meanwhile" with scenarios {
     ])
   })
 }
+
+test "an option that's given twice is refused, however it's spelled" with scenarios {
+  with_shipped(() => {
+    before = main_host().edit_disk((edit disk) => copy disk.files)
+    for (command, long, short, value) in [
+      ("factor en.img", "--out", "-o", "v2"),
+      ("factor en.img -o v2", "--min-editions", "-m", "2"),
+      ("factor en.img -o v2", "--keep", "-k", "v1/base.img"),
+      ("build en.txt", "--out", "-o", "new.img"),
+      ("verify en.img v1/en.img", "--base", "-b", "v1/base.img"),
+      ("show v1/en.img", "--base", "-b", "v1/base.img"),
+    ] {
+      for first in ["{long} 3", "{short} 3", "{long}={value}", "{short}{value}"] {
+        for second in [long, short] {
+          expect run_command("{command} {first} {second} {value}")
+            == refusal(2, "{long} was given twice (see --help)")
+        }
+      }
+    }
+
+    expect main_host().edit_disk((edit disk) => disk.files == before)
+  })
+}
