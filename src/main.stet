@@ -466,7 +466,7 @@ fn main() -> u8 {
   claim if result == 0 { run returned _ or cli.read<Command> failed _ }
   claim if run failed _ { result != 0 }
 
-  command = cli.read<Command>("editions") catch e { return cli.report(e) }
+  command = cli.read<Command>("editions", reject_repeats: true) catch e { return cli.report(e) }
   run(command) catch failure {
     return io.report(failure.trouble.exit_code, "editions: {system.unquoted_line(failure.message)}")
   }
