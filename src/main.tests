@@ -6,6 +6,7 @@ import server/scenarios {
   CommandResult, check_all_or_nothing, check_concurrent, read_file, read_file_bytes, run_command,
   write_file, main_host, set_disk_fault, start_command, wait_for,
 }
+import unix { Metadata }
 import ./samples
 
 const english: [u8] = embed "../examples/en.txt"
@@ -833,5 +834,36 @@ test "an option that's given twice is refused, however it's spelled" with scenar
     }
 
     expect main_host().edit_disk((edit disk) => disk.files == before)
+  })
+}
+
+data Rights { user: Int, group: Int, mode: Int }
+
+fn make_folder_with(name: Str, rights: Rights) {
+  make_folder(name)
+  main_host().run_function(() => {
+    file_details.chown(system.any_path(name), rights.user, rights.group)
+    file_details.chmod(system.any_path(name), rights.mode)
+  })
+}
+
+fn metadata_of(name: Str) -> Metadata {
+  found = main_host().run_function(() => file_details.metadata(system.any_path(name), false))
+  found else panic("{name} is missing")
+}
+
+fn would_change_hands(folder: Str) -> CommandResult {
+  reason = "the saved folder wouldn't have this one's owner and group, so name a new folder"
+  refusal(3, "{folder}: {reason}")
+}
+
+test "an empty folder that has another group or owner is left as it is" with scenarios {
+  with_shipped(() => {
+    (user, group) = each((0, 55), (1000, 0))
+    make_folder_with("out", Rights { user, group, mode: 0o2750 })
+    before = metadata_of("out")
+    result = run_command("factor en.img de.img -o out")
+    expect metadata_of("out").group == group and metadata_of("out").inode == before.inode
+    expect result == would_change_hands("out")
   })
 }
