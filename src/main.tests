@@ -867,3 +867,37 @@ test "an empty folder that has another group or owner is left as it is" with sce
     expect result == would_change_hands("out")
   })
 }
+
+table Id  | number: Int {
+  mine    | 0
+  release | 55
+  other   | 1000
+}
+
+// A new folder is saved beside the empty one, to see whose a saved folder really is there.
+test "an empty folder is taken just when that changes neither its owner nor its group" (
+  owner: Id,
+  group: Id,
+  parent_group: Id,
+  is_parent_setgid: Bool,
+  is_setgid: Bool,
+) with scenarios {
+  with_shipped(() => {
+    parent_mode = if is_parent_setgid { 0o2775 } else { 0o775 }
+    make_folder_with("p", Rights { user: 0, group: parent_group.number, mode: parent_mode })
+    mode = if is_setgid { 0o2750 } else { 0o750 }
+    make_folder_with("p/out", Rights { user: owner.number, group: group.number, mode })
+    (options, out) = each(("", "p/out"), ("-s icon", "p/out/"), ("-k v1/base.img", "/here/p/out"))
+    expect run_command("factor en.img {options} -o p/new").exit_code == 0
+    (before, fresh) = (metadata_of("p/out"), metadata_of("p/new"))
+    result = run_command("factor en.img {options} -o {out}")
+    after = metadata_of("p/out")
+    expect (after.user, after.group) == (before.user, before.group)
+    if (fresh.user, fresh.group) == (before.user, before.group) {
+      expect result.exit_code == 0 and bytes_of("p/out/en.img") == bytes_of("p/new/en.img")
+    } else {
+      expect result == would_change_hands(out) and not is_folder("p/.partial-tree-of-out")
+      expect (after.inode, after.mode, after.changed) == (before.inode, before.mode, before.changed)
+    }
+  })
+}
