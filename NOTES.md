@@ -29,6 +29,7 @@
     few editions use it. Only rules 2 and 3 hold one back, and what no root leads to is dropped.
 12. The order of the named types, or naming one twice, changes no byte of the output.
 13. No command replaces a base or an edition that it finds at its output.
+14. An empty output folder never changes its owner or its group.
 
 ## Other rules
 - The format is our own (FORMAT.md), and there's no second version of it.
@@ -42,8 +43,11 @@
   each other by such a swap.
 - `verify` may refuse an edition that has two copies of an unmarked object, though it reads the
   same. `factor` never makes one.
-- An empty output folder is swapped, not filled. So `--out` can't be `.` or a link, and the folder
-  loses its group and its access list.
+- An empty output folder is swapped, not filled. So `--out` can't be `.` or a link.
+- A saved folder is taken to get the user as its owner, and the user's group, or its parent's if that
+  is set-group-ID or on a Mac. A disk that assigns them in another way isn't asked. The empty folder
+  is compared with that once the inputs have been found good. A folder that differs, and can't be
+  listed, is refused as if it were empty.
 - A null link is allowed in any slot, and as the root.
 - Equal objects inside one edition are merged too, so only a marked object's address means anything.
 - Several uses in one edition count as one toward `--min-editions`, and unreachable objects count as

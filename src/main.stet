@@ -1,9 +1,11 @@
 // The command line. This is the only module that reads or writes files.
 import cli
 import cores
+import file_details
 import file_trees
 import io
 import system
+import unix { FileInfo, Process }
 import ./classes { TooManyObjects }
 import ./compare
 import ./factor { DifferentTypes, EqualObjects, Factored, Threshold, UnknownTypes }
@@ -15,6 +17,8 @@ import ./rules
 import ./source
 import ./summary { base_name }
 import ./writer { TooLarge }
+
+const set_group_id = 0o2000  // A bit of a folder's mode.
 
 // Factors linked data images into one shared base and a small image for each edition.
 type Command =
@@ -298,6 +302,12 @@ fn save_all(folder: cli.File, names: [Text], factored: Factored) {
       }
   }
 
+  changes_hands = would_change_hands(folder.path()) catch e { fail file_failure(:unwritable, e) }
+  if changes_hands {
+    reason = "the saved folder wouldn't have this one's owner and group, so name a new folder"
+    fail Failure { trouble: :unwritable, message: "{folder.text()}: {reason}" }
+  }
+
   options = system.TreeOptions {
     max_total_bytes: Size.largest(),
     max_entries: Size.largest(),
@@ -311,6 +321,29 @@ fn save_all(folder: cli.File, names: [Text], factored: Factored) {
   }) catch e {
     fail Failure { trouble: :unwritable, message: "{folder.text()}: {e}" }
   }
+}
+
+// An empty folder is swapped for a new one. Anything else that's there is refused by the save.
+fn would_change_hands(folder: Path) -> Bool {
+  found = file_details.metadata(folder, follow: false) else return false
+  if found.kind is not :folder { return false }
+  if found.user == Process.user() and found.group == new_group_beside(folder) { return false }
+
+  // Another user's folder may be closed to this one.
+  names = io.list_names(folder) catch io.Error { reason: :denied, .. } { return true }
+  names.is_empty()
+}
+
+// The group that the system gives to a new folder in the same parent.
+fn new_group_beside(folder: Path) -> Int {
+  // Unlike a path to the parent, this is within the program's limits.
+  parent = match FileInfo.open_parent(folder, :read) {
+    :ok(handle) => file_details.metadata_of(handle)
+    :failed(reason) => fail io.error(folder, reason)
+  }
+
+  passes_group_on = parent.mode & set_group_id != 0 or Process.system() is :macos
+  if passes_group_on { parent.group } else { Process.group() }
 }
 
 fn add_image(edit tree: file_trees.TreeWriter, name: Str, added: Image) {

@@ -852,7 +852,7 @@ fn metadata_of(name: Str) -> Metadata {
   found else panic("{name} is missing")
 }
 
-fn would_change_hands(folder: Str) -> CommandResult {
+fn not_handed_over(folder: Str) -> CommandResult {
   reason = "the saved folder wouldn't have this one's owner and group, so name a new folder"
   refusal(3, "{folder}: {reason}")
 }
@@ -864,7 +864,23 @@ test "an empty folder that has another group or owner is left as it is" with sce
     before = metadata_of("out")
     result = run_command("factor en.img de.img -o out")
     expect metadata_of("out").group == group and metadata_of("out").inode == before.inode
-    expect result == would_change_hands("out")
+    expect result == not_handed_over("out")
+  })
+}
+
+test "another user's folder still just exists, if it's full or behind a link" with scenarios {
+  with_shipped(() => {
+    for name in ["full", "empty"] {
+      make_folder_with(name, Rights { user: 1000, group: 55, mode: 0o755 })
+    }
+
+    write_file("full/note", "")
+    make_link("link", "empty")
+    for out in ["full", "link"] {
+      expect run_command("factor en.img -o {out}") == refusal(3, "{out}: it already exists")
+    }
+
+    expect run_command("factor en.txt -o empty") == refusal(1, "en.txt: this isn't an image")
   })
 }
 
@@ -874,17 +890,16 @@ table Id  | number: Int {
   other   | 1000
 }
 
-// A new folder is saved beside the empty one, to see whose a saved folder really is there.
+// A new folder is saved beside the empty one, to see whose a saved folder really is there. On
+// the simulated disk a set-group-ID parent doesn't pass its group on, so test/owners.sh tries that.
 test "an empty folder is taken just when that changes neither its owner nor its group" (
   owner: Id,
   group: Id,
   parent_group: Id,
-  is_parent_setgid: Bool,
   is_setgid: Bool,
 ) with scenarios {
   with_shipped(() => {
-    parent_mode = if is_parent_setgid { 0o2775 } else { 0o775 }
-    make_folder_with("p", Rights { user: 0, group: parent_group.number, mode: parent_mode })
+    make_folder_with("p", Rights { user: 0, group: parent_group.number, mode: 0o775 })
     mode = if is_setgid { 0o2750 } else { 0o750 }
     make_folder_with("p/out", Rights { user: owner.number, group: group.number, mode })
     (options, out) = each(("", "p/out"), ("-s icon", "p/out/"), ("-k v1/base.img", "/here/p/out"))
@@ -896,7 +911,7 @@ test "an empty folder is taken just when that changes neither its owner nor its 
     if (fresh.user, fresh.group) == (before.user, before.group) {
       expect result.exit_code == 0 and bytes_of("p/out/en.img") == bytes_of("p/new/en.img")
     } else {
-      expect result == would_change_hands(out) and not is_folder("p/.partial-tree-of-out")
+      expect result == not_handed_over(out) and not is_folder("p/.partial-tree-of-out")
       expect (after.inode, after.mode, after.changed) == (before.inode, before.mode, before.changed)
     }
   })
