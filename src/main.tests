@@ -916,3 +916,17 @@ test "an empty folder is taken just when that changes neither its owner nor its 
     }
   })
 }
+
+fn held_back(name: Str, count: Str) -> Text {
+  "editions: --share {name}: {count} held back, as marked or leading to a marked object\n"
+}
+
+test "--share says so when it has shared nothing" with scenarios {
+  with_pendants(() => {
+    objects = "a = icon s \"pixels\"\nwritable s = state"
+    write_file("x.txt", "type state\ntype icon state\nroot a\n{objects}")
+    expect run_command("build x.txt -o x.img") == CommandResult {}
+    result = run_command("factor x.img --share icon -o v1")
+    expect result.exit_code == 0 and result.stderr == held_back("icon", "1")
+  })
+}
