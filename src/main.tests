@@ -1,12 +1,14 @@
 // These tests run the real main on a simulated machine.
 import crc
 import file_details
+import random
 import shlex
 import server/scenarios {
   CommandResult, check_all_or_nothing, check_concurrent, read_file, read_file_bytes, run_command,
   write_file, main_host, set_disk_fault, start_command, wait_for,
 }
 import unix { Metadata }
+import ./model
 import ./samples
 
 const english: [u8] = embed "../examples/en.txt"
@@ -928,5 +930,31 @@ test "--share says so when it has shared nothing" with scenarios {
     expect run_command("build x.txt -o x.img") == CommandResult {}
     result = run_command("factor x.img --share icon -o v1")
     expect result.exit_code == 0 and result.stderr == held_back("icon", "1")
+  })
+}
+
+// The model counts each edition's reachable nodes that no base can hold, and equal ones just once.
+test "--share reports each named type that the model holds back, and no other" (seed: u64)
+    with scenarios {
+  var rng = random.new(seed)
+  family = model.random_family(rng.next())
+  (names, equal) = (family.random_names(edit rng), family.equal_pairs())
+  held = family.reachable().filter(node => not family.fits_a_base(node))
+  stored = held.filter(node => not held.any(other => other < node and equal.has((other, node))))
+  var stderr = ""
+  for shape in 0..family.shapes.size {
+    count = stored.count(node => family.nodes[node].shape == shape)
+    if names.has("t{shape}") and count > 0 { stderr.add(held_back("t{shape}", "{count}")) }
+  }
+
+  scenarios.run(main, autostart: false, () => {
+    var command = "factor -o out -m {2 + seed % 2} -s {names.join(" -s ")}"
+    for index, original in family.images() {
+      write_file("{index}.img", original.bytes)
+      command.add(" {index}.img")
+    }
+
+    result = run_command(command)
+    expect result.exit_code == 0 and result.stderr == stderr
   })
 }
