@@ -1,10 +1,7 @@
 # Notes
 
 ## Open questions about the spec
-- What should `--share` do with an object that's marked, or leads to a marked one? Its ticket puts
-  every object of the type in the base, but rules 2 and 3 forbid that for these. For now they stay in
-  their editions with no message, and the rest is shared as asked. No later edition could have used
-  them anyway. The other choice is to refuse the run.
+None.
 
 ## Rules that must always hold
 1. Each edition reads exactly as it did before: the same links, followed from its root, lead to the
@@ -62,7 +59,8 @@
   before any file is read, so an input named base.img does even if it's a base. A kept base may have
   any name but that of a killed `build`'s file (below).
 - `factor` prints its table after saving. If that can't be printed it exits with 3, and the complete
-  folder stays.
+  folder stays. What `--share` held back is said just before the table, and a failure to say it
+  doesn't change the exit code. Those lines are in the byte order of the names, each name once.
 - `build` replaces the file that `--out` names, unless that's the source, a base or an edition. It
   knows those two by `OBME` and the kind at byte 10, whatever the version and the rest say. A file
   that it can't read might be one, so it's left, with exit code 3. A pipe or a device isn't read.

@@ -188,6 +188,12 @@ fn factor_files(files: Files, options: Factor) {
   }
 
   save_all(options.out, names, factored)
+
+  // These come first, so that they aren't lost if the table is.
+  for message in summary.held_back(options.share, factored) {
+    io.print_error("editions: {message}")
+  }
+
   print(summary.table_of(names, originals, factored))
 }
 

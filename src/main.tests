@@ -507,8 +507,9 @@ test "--share leaves the writable limit in its edition, with what leads to it" w
 
       """
 
-    expect run_command("factor en.img -s {each("menu", "item")} -s state -o v1")
-      == CommandResult { stdout }
+    name = each("menu", "item")
+    stderr = held_back(name, "1") + held_back("state", "1")
+    expect run_command("factor en.img -s {name} -s state -o v1") == CommandResult { stdout, stderr }
     expect run_command("verify en.img v1/en.img -b v1/base.img") == CommandResult {}
   })
 }
@@ -933,6 +934,16 @@ test "--share says so when it has shared nothing" with scenarios {
   })
 }
 
+test "what's held back is summed over the editions, sorted, and said only after saving"
+    with scenarios {
+  with_pendants(() => {
+    command = "factor en.img de.img -s state -s menu -s text -s item -s state -o v1"
+    expect run_command(command).stderr
+      == held_back("item", "2") + held_back("menu", "2") + held_back("state", "2")
+    expect run_command(command) == refusal(3, "v1: it already exists")
+  })
+}
+
 // The model counts each edition's reachable nodes that no base can hold, and equal ones just once.
 test "--share reports each named type that the model holds back, and no other" (seed: u64)
     with scenarios {
@@ -956,5 +967,34 @@ test "--share reports each named type that the model holds back, and no other" (
 
     result = run_command(command)
     expect result.exit_code == 0 and result.stderr == stderr
+  })
+}
+
+test "a release is made, and survives each of the mistakes that could spoil it" with scenarios {
+  with_pendants(() => {
+    write_file(".partial-tree-of-v2/note.txt", "Left by a killed run.\n")
+    stdout = """
+      image     objects before  after  bytes before  after
+      base.img               -     10             -    308
+      en.img                13      3           356     80
+      total                 13     13           356    388
+
+      """
+
+    expect run_command("factor en.img -s item -s icon -o v1")
+      == CommandResult { stdout, stderr: held_back("item", "1") }
+    shipped = ["v1/base.img", "v1/en.img"].map(file => bytes_of(file))
+    expect run_command("build de.txt -o v1/base.img") == not_replaced("v1/base.img", "a base")
+    expect run_command("build de.txt -o v1/en.img") == not_replaced("v1/en.img", "an edition")
+    expect run_command("verify en.img v1/en.img --base v1/base.img") == CommandResult {}
+
+    input = ".partial-tree-of-v2/de.img"
+    expect run_command("build de.txt -o {input}") == CommandResult {}
+    expect run_command("factor {input} --keep v1/base.img -o v2") == in_leftovers(input)
+    expect run_command("factor en.img --keep en.img --keep v1/base.img -o v3")
+      == refusal(2, "--keep was given twice (see --help)")
+
+    expect ["v1/base.img", "v1/en.img"].map(file => bytes_of(file)) == shipped
+    expect bytes_of(input) == bytes_of("de.img") and not is_folder("v2") and not is_folder("v3")
   })
 }

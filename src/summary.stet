@@ -24,6 +24,25 @@ pub fn lines_of(figures: Payoff) -> Text {
     + "total bytes with a new base: {figures.total_with_new_base.with_commas()}\n"
 }
 
+// A message for each type that --share names and the editions still have objects of, sorted by
+// name.
+pub fn held_back(shared_types: [Text], factored: Factored) -> List<Text> {
+  if shared_types.is_empty() { return [] }
+
+  types = factored.base.types
+  var counts = List.filled(types.size, 0)
+  for edition in factored.editions {
+    for at in edition.starts { counts[edition.object(at).type_number()] += 1 }
+  }
+
+  Set.of(shared_types).keys().sorted().filter_map(name => {
+    number = types.find_where(declared => declared.name == name) else panic("its name was checked")
+    if counts[number] == 0 { return none }
+    count = counts[number].with_commas()
+    "--share {name}: {count} held back, as marked or leading to a marked object"
+  })
+}
+
 type Amount { objects: Int, bytes: Int }
 
 fn Amount.plus(self, other: Amount) -> Amount {

@@ -65,12 +65,16 @@ def expect_same_reading(original, root, edition, base):
             assert places[target] == link
 
 
-def factor(out, *arguments):
-    """Returns the lines that were printed."""
+def factor(out, *arguments, held_back=0):
+    """Returns the lines that were printed. `held_back` counts objects of the type `n`."""
     shutil.rmtree(out, ignore_errors=True)
     start = time.monotonic()
     command = [PROGRAM, "factor", *arguments, "-o", out]
-    lines = subprocess.check_output(command, text=True, timeout=100).splitlines()
+    result = subprocess.run(command, capture_output=True, text=True, timeout=100)
+    reason = "as marked or leading to a marked object"
+    warning = f"editions: --share n: {held_back:,} held back, {reason}\n"
+    assert (result.returncode, result.stderr) == (0, warning if held_back else ""), result
+    lines = result.stdout.splitlines()
     print(f"{out}: {time.monotonic() - start:.2f} s, {lines[-1]}", flush=True)
     return lines
 
@@ -90,13 +94,13 @@ def expect_kept(name, files):
         shutil.rmtree(out)
 
 
-def run_case(name, editions, base_count, edition_count, *options):
+def run_case(name, editions, base_count, edition_count, *options, held_back=0):
     files = [f"{name}{n}.img" for n in range(len(editions))]
     for file, objects in zip(files, editions):
         with open(file, "wb") as out:
             out.write(encode(objects))
 
-    factor(name, *files, *options)
+    factor(name, *files, *options, held_back=held_back)
     expect_kept(name, files)
 
     base = decode(open(f"{name}/base.img", "rb").read())
@@ -178,9 +182,10 @@ run_case("icons", [menus(0)], icons, len(menus(0)) - icons, "--share", "icon")
 add_to("icons", menus(1), len(menus(1)) - icons, 0)
 
 # With every type named, an edition has just its writable objects and what leads to them.
-run_case("all-menus", [menus(0), menus(1)], len(menus(0)) + own - 4, 2, "-s", "n", "-s", "icon")
+both = [menus(0), menus(1)]
+run_case("all-menus", both, len(menus(0)) + own - 4, 2, "-s", "n", "-s", "icon", held_back=4)
 run_case("all-chain", [chain(b"a"), chain(b"b")], 2 * (SIZE + 1), 0, "-s", "n")
 run_case("all-wide", [[(0, [0] * 0xFFFFF, b"")]], 1, 0, "-s", "n")
 tied = tangle() + [(WRITABLE, [SIZE + 1], b"setting"), (0, [], b"default")]
 tied[SIZE // 2][1].append(SIZE)
-run_case("all-tied", [tied], 1, SIZE + 1, "-s", "n")
+run_case("all-tied", [tied], 1, SIZE + 1, "-s", "n", held_back=SIZE + 1)
