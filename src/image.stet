@@ -75,6 +75,13 @@ pub fn declared_kind(bytes: [u8]) -> Kind? {
 
 // The kind of a file that begins as a base or an edition does, whatever comes after that.
 pub fn shipped_kind(header: [u8]) -> Kind? {
+  // No good base or edition is missed, and no good whole image is taken for one.
+  claim every image: Image {
+    if header == image.bytes[..28] {
+      result == if image.kind == :whole { none } else { image.kind }
+    }
+  }
+
   if not header.starts_with(layout.magic) { return none }
   kind = try declared_kind(header)
   if kind == :whole { none } else { kind }

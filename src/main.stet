@@ -119,6 +119,10 @@ fn refuse_leftover(file: cli.File, is_leftover: fn(Str) -> Bool) {
   }
 }
 
+spec fn is_cleared(file: cli.File) -> Bool {
+  any refuse_leftover(checked, _) returned _ { identical(checked, file) }
+}
+
 // The image is what a read of this file returned.
 spec fn came_from(image: Image, file: cli.File) -> Bool {
   any read_image(from) returned bytes { identical(from, file) and bytes == image.bytes }
@@ -476,6 +480,20 @@ fn run(command: Command) fails Failure {
   claim if succeeds and command is :build(_, _) { io.save returned _ or io.save_new returned _ }
   claim if succeeds and command is :verify(original, edition, options) {
     are_verified(original, edition, options.base)
+  }
+
+  // A file is replaced only after its own header was found not to be a base's or an edition's.
+  claim before io.save(path, _, _) {
+    any read_header(file) returned header {
+      identical(file.path(), path) and image.shipped_kind(header) is none
+    }
+  }
+
+  // No save, which may remove leftovers, begins until each input was found not to be among them.
+  claim before save_all(_, _, _) {
+    command is :factor(files, options)
+      and (every file in files { is_cleared(file) })
+      and if options.keep is some(base_file) { is_cleared(base_file) }
   }
 
   // With --keep, no base is ever saved but the very bytes that were read from that file.
