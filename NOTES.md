@@ -41,10 +41,10 @@ None.
 - `verify` may refuse an edition that has two copies of an unmarked object, though it reads the
   same. `factor` never makes one.
 - An empty output folder is swapped, not filled. So `--out` can't be `.` or a link.
-- A saved folder is taken to get the user as its owner, and the user's group, or its parent's if that
-  is set-group-ID or on a Mac. A disk that assigns them in another way isn't asked. The empty folder
-  is compared with that once the inputs have been found good. A folder that differs, and can't be
-  listed, is refused as if it were empty.
+- A saved folder is taken to get the user as its owner, and the user's group, or its parent's if
+  that is set-group-ID or on a Mac. A disk that assigns them in another way, such as one mounted
+  with `grpid`, can be misjudged. The empty folder is compared once the inputs have been found good.
+  A folder that differs, and can't be listed, is refused as if it were empty.
 - A null link is allowed in any slot, and as the root.
 - Equal objects inside one edition are merged too, so only a marked object's address means anything.
 - Several uses in one edition count as one toward `--min-editions`, and unreachable objects count as

@@ -1,4 +1,5 @@
 # Reviews
+Of the gaps below, 1, 2, 5 and 11 are still open. The others have since been closed.
 
 ## 2027-01-09, at 83d09b2: no bug found
 
@@ -57,7 +58,7 @@ The code is the same as in the review above, so I looked where that one didn't.
   core, and a link in place of a killed run's leftovers.
 
 ### More gaps for the owner to decide
-I saw each of these, and count none as a bug. The six above are still open. The worst is first.
+I saw each of these, and count none as a bug. The worst is first.
 
 7. **Gap 6 can lose the input outright.** Kill a run, give the base.img in its leftovers to `--keep`
    with the same `-o out`, and let the disk be full. It exits with 3, the input is gone, and there's

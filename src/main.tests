@@ -783,7 +783,7 @@ test "no command replaces a base or an edition at its output, and build replaces
       :added_to => bytes.push(0)
     }
 
-    make_folder(".partial-tree-of-out")
+    make_folder(".partial-tree-of-out")  // The roundabout name goes through it.
     write_file("v1/found", bytes)
     out = name_for("v1/found", naming)
     for options in ["", "-s icon", "-k v1/base.img"] {

@@ -1,6 +1,6 @@
 #!/bin/sh
-# Gives the built program, $PROGRAM, empty folders of each group, in parents that pass their group on
-# and parents that don't. A folder is taken just when a new one there has its owner and group.
+# Gives the built program, $PROGRAM, empty folders of each group, in parents that pass their group
+# on and parents that don't. A folder is taken just when a new one there has its owner and group.
 set -eu
 mine=$(id -g)
 other=$(id -G | tr ' ' '\n' | grep -vx "$mine" | head -n 1)
