@@ -55,7 +55,8 @@ The type table is a 32-bit count, of at most 1,024, and then each type. Types ar
 A name is made of ASCII letters, digits and `_`, and no two types have the same one.
 
 ## The text form
-`build` reads this form, and `show` prints it. Each line is one of these, in any order:
+`build` reads this form, and `show` prints it. A source is UTF-8 text. Each line is one of these, in
+any order:
 
     # A comment has a line to itself.
     type text
@@ -72,4 +73,5 @@ A name is made of ASCII letters, digits and `_`, and no two types have the same 
 - `root NAME` names the root. There's exactly one such line.
 - `[writable] [identity] NAME = TYPE LINK… ["DATA"]` is an object. Its name isn't stored.
 - A link or the root is an object's name, or `-` for null.
-- Data is taken byte for byte, apart from `\\`, `\"`, `\n`, `\t` and `\xHH`.
+- Data is taken byte for byte, apart from `\\`, `\"`, `\n`, `\t` and `\xHH`. Bytes that aren't UTF-8
+  have to be written as `\xHH`, so a Latin-1 `ü` is `\xFC`.
