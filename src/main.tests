@@ -15,17 +15,98 @@ const english: [u8] = embed "../examples/en.txt"
 const german: [u8] = embed "../examples/de.txt"
 const japanese: [u8] = embed "../examples/ja.txt"
 
-// Runs a test's commands on a machine that has the examples, and an image built from each.
-fn with_examples(scene: fn()) {
-  files = [("en.txt", english), ("de.txt", german), ("ja.txt", japanese)]
-  scenarios.run(main, autostart: false, files: files, () => {
-    for name in ["en", "de", "ja"] {
-      expect run_command("build {name}.txt -o {name}.img") == CommandResult {}
-    }
+// Runs a test's commands on a machine whose folder is empty.
+fn with_machine(scene: fn()) { scenarios.run(main, autostart: false, scene) }
 
+// Writes NAME.txt, and builds NAME.img from it.
+fn build_image(name: Str, text: [u8]) {
+  write_file("{name}.txt", text)
+  expect run_command("build {name}.txt -o {name}.img") == CommandResult {}
+}
+
+// The machine has the README's examples, and an image built from each.
+fn with_examples(scene: fn()) {
+  with_machine(() => {
+    build_image("en", english)
+    build_image("de", german)
+    build_image("ja", japanese)
     scene()
   })
 }
+
+// A small pendant, with these labels and this ring of modes.
+fn pendant(jog: Str, speed: Str, stop: Str, ring: Str) -> Text {
+  """
+    type text
+    type icon
+    type state
+    type mode icon mode
+    type item text *
+    type menu item...
+    root main
+    main = menu jog speed stop
+    jog = item jog_label joint
+    speed = item speed_label limit
+    stop = item stop_label octagon
+    writable limit = state "0250"
+    octagon = icon "OOOOOOOOOOOO"
+    joint_icon = icon "JJJJJJJJ"
+    world_icon = icon "WWWWWWWW"
+    joint = mode joint_icon world
+    {ring}
+    jog_label = text "{jog}"
+    speed_label = text "{speed}"
+    stop_label = text "{stop}"
+    """
+}
+
+// English and German pendants are built, and nothing has shipped.
+fn with_pendants(scene: fn()) {
+  ring = "world = mode world_icon joint"
+  with_machine(() => {
+    build_image("en", pendant("Jog", "Speed", "STOP", ring))
+    build_image("de", pendant("Tippen", "Tempo", "STOP", ring))
+    scene()
+  })
+}
+
+// Those two have shipped, in v1. Dutch is new, and has its ring written out twice.
+fn with_shipped(scene: fn()) {
+  ring = """
+    world = mode world_icon joint2
+    joint2 = mode joint_icon world2
+    world2 = mode world_icon joint
+    """
+
+  stdout = """
+    image     objects before  after  bytes before  after
+    base.img               -      7             -    264
+    en.img                13      6           356    124
+    de.img                13      6           360    128
+    total                 26     19           716    516
+
+    """
+
+  with_pendants(() => {
+    build_image("nl", pendant("Joggen", "Tempo", "Noodstop", ring))
+    expect run_command("factor en.img de.img -o v1") == CommandResult { stdout }
+    scene()
+  })
+}
+
+// Builds other.img, whose types aren't those of any other image.
+fn build_other() { build_image("other", "type text\nroot -\n") }
+
+fn bytes_of(file: Str) -> List<u8> { read_file_bytes(file) else panic("{file} is missing") }
+
+fn all_files() -> Map<Text, List<u8>> { main_host().edit_disk((edit disk) => copy disk.files) }
+
+fn make_link(at: Str, target: Str) {
+  main_host()
+    .run_function(() => file_details.make_symlink(system.any_path(target), system.any_path(at)))
+}
+
+fn is_folder(name: Str) -> Bool { main_host().edit_disk((edit disk) => disk.is_folder(name)) }
 
 fn make_folder(name: Str) {
   main_host().edit_disk((edit disk) => disk.folders[name] = true)
@@ -74,7 +155,7 @@ test "factor writes the base and the editions, and says how large they are" with
       """
 
     expect run_command("factor en.img ./de.img ja.img -o out") == CommandResult { stdout }
-    expect read_file_bytes("out/ja.img")?.size == 212
+    expect bytes_of("out/ja.img").size == 212
     expect run_command("show out/de.img -b out/base.img").stdout.contains("Hauptmenü")
 
     // Only English and German have the word "Stop".
@@ -94,8 +175,7 @@ test "another release's base is refused, even if its records end in a CRC-32" wi
       ("new", `max_speed=2000\xcb\x89\xa3\x11`),
     ] {
       for name in ["en", "de"] {
-        write_file("x.txt", "type n *...\nroot a\na = n b \"{name}\"\nb = n \"{record}\"")
-        expect run_command("build x.txt -o {name}.img") == CommandResult {}
+        build_image(name, "type n *...\nroot a\na = n b \"{name}\"\nb = n \"{record}\"")
       }
 
       expect run_command("factor en.img de.img -o {release}").exit_code == 0
@@ -108,8 +188,7 @@ test "another release's base is refused, even if its records end in a CRC-32" wi
 
 test "factor says what's wrong, and writes nothing" with scenarios {
   with_examples(() => {
-    write_file("other.txt", "type text\nroot -\n")
-    expect run_command("build other.txt -o other.img").exit_code == 0
+    build_other()
     for (arguments, expected) in [
       ("en.img other.img", refusal(1, "other.img: its types aren't those of en.img")),
       ("en.img de.txt", refusal(1, "de.txt: this isn't an image")),
@@ -147,7 +226,7 @@ test "an edition keeps its file's name, or the name is refused as a wrong comman
   name = "{start.text}{rest.replace("/", "").replace("\0", "").first_bytes(200)}.img"
   with_examples(() => {
     make_folder("in")
-    write_file("in/{name}", read_file_bytes("de.img") else panic("it was just built"))
+    write_file("in/{name}", bytes_of("de.img"))
     result = run_command(shlex.join(["factor", "en.img", "in/{name}", "-o", "out"]))
     if name.has_controls() or start is :unfinished {
       expect result.exit_code == 2 and result.stderr.contains("an edition can't be named")
@@ -162,12 +241,12 @@ test "an edition keeps its file's name, or the name is refused as a wrong comman
 test "factor replaces nothing" with scenarios {
   with_examples(() => {
     expect run_command("factor en.img de.img -o out").exit_code == 0
-    before = ["en.img", "out/base.img"].map(name => read_file_bytes(name))
+    before = all_files()
     for out in ["out", "en.img"] {
       expect run_command("factor en.img ja.img -o {out}") == refusal(3, "{out}: it already exists")
     }
 
-    expect ["en.img", "out/base.img"].map(name => read_file_bytes(name)) == before
+    expect all_files() == before
   })
 }
 
@@ -191,7 +270,7 @@ test "factor takes an empty folder, but not one that has an input in it" with sc
     make_folder("in")
     expect run_command("build de.txt -o in/de.img") == CommandResult {}
     expect run_command("factor en.img in/de.img -o in") == refusal(3, "in: it already exists")
-    expect read_file_bytes("in/de.img") == read_file_bytes("de.img")
+    expect bytes_of("in/de.img") == bytes_of("de.img")
     expect read_file_bytes("in/base.img") is none
   })
 }
@@ -230,7 +309,7 @@ test "every command refuses a damaged file, and says which" with scenarios {
       ("out/base.img", "verify de.img out/de.img -b out/base.img"),
     )
 
-    var bytes = read_file_bytes(file) else panic("it was just written")
+    var bytes = bytes_of(file)
     bytes[bytes.size - 5] ^= 1
     write_file(file, bytes)
     expect run_command(command)
@@ -253,65 +332,6 @@ test "verify accepts an edition's own original, and no other" with scenarios {
       == refusal(1, "out/en.img: this is an edition, not a whole image")
   })
 }
-
-// A small pendant, with these labels and this ring of modes.
-fn pendant(jog: Str, speed: Str, stop: Str, ring: Str) -> Text {
-  """
-    type text
-    type icon
-    type state
-    type mode icon mode
-    type item text *
-    type menu item...
-    root main
-    main = menu jog speed stop
-    jog = item jog_label joint
-    speed = item speed_label limit
-    stop = item stop_label octagon
-    writable limit = state "0250"
-    octagon = icon "OOOOOOOOOOOO"
-    joint_icon = icon "JJJJJJJJ"
-    world_icon = icon "WWWWWWWW"
-    joint = mode joint_icon world
-    {ring}
-    jog_label = text "{jog}"
-    speed_label = text "{speed}"
-    stop_label = text "{stop}"
-    """
-}
-
-// English and German have shipped, in v1. Dutch is new, and has its ring written out twice.
-fn with_shipped(scene: fn()) {
-  once = "world = mode world_icon joint"
-  twice = """
-    world = mode world_icon joint2
-    joint2 = mode joint_icon world2
-    world2 = mode world_icon joint
-    """
-
-  scenarios.run(main, autostart: false, () => {
-    write_file("en.txt", pendant("Jog", "Speed", "STOP", once))
-    write_file("de.txt", pendant("Tippen", "Tempo", "STOP", once))
-    write_file("nl.txt", pendant("Joggen", "Tempo", "Noodstop", twice))
-    for name in ["en", "de", "nl"] {
-      expect run_command("build {name}.txt -o {name}.img") == CommandResult {}
-    }
-
-    stdout = """
-      image     objects before  after  bytes before  after
-      base.img               -      7             -    264
-      en.img                13      6           356    124
-      de.img                13      6           360    128
-      total                 26     19           716    516
-
-      """
-
-    expect run_command("factor en.img de.img -o v1") == CommandResult { stdout }
-    scene()
-  })
-}
-
-fn bytes_of(file: Str) -> List<u8> { read_file_bytes(file) else panic("{file} is missing") }
 
 test "a language is added to a kept base, and then a full release is put together" with scenarios {
   with_shipped(() => {
@@ -354,8 +374,7 @@ test "a language is added to a kept base, and then a full release is put togethe
 test "the figures for a new base have commas" with scenarios {
   with_examples(() => {
     large = "lost = icon \"{"x".repeat(2000)}\"\nroot lost"
-    write_file("big.txt", english.utf8_lossy().replace("root main", large))
-    expect run_command("build big.txt -o big.img") == CommandResult {}
+    build_image("big", bytes_of("en.txt").replace("root main", large))
     write_file("same.img", bytes_of("big.img"))
     expect run_command("factor big.img same.img -o v1").exit_code == 0
     expect run_command("factor en.img de.img ja.img -k v1/base.img -o v2").stdout
@@ -377,8 +396,7 @@ test "a base with no fingerprint is kept without one, under any name" with scena
 
 test "factor --keep says what's wrong, and writes nothing" with scenarios {
   with_shipped(() => {
-    write_file("other.txt", "type text\nroot -\n")
-    expect run_command("build other.txt -o other.img").exit_code == 0
+    build_other()
     expect run_command("factor en.img nl.img -o v2").exit_code == 0
     write_file("shared.img", bytes_of("v1/base.img"))
     write_file("twice.img", samples.sample_base(`a = n b; b = n a`).bytes)
@@ -420,18 +438,8 @@ test "whatever fails, factor --keep leaves every image or none" with scenarios {
   with_shipped(() => check_all_or_nothing("factor v1/en.img nl.img -k v1/base.img -o v2"))
 }
 
-// English and German are built, and nothing has shipped.
-fn with_pendants(scene: fn()) {
-  ring = "world = mode world_icon joint"
-  scenarios.run(main, autostart: false, () => {
-    write_file("en.txt", pendant("Jog", "Speed", "STOP", ring))
-    write_file("de.txt", pendant("Tippen", "Tempo", "STOP", ring))
-    for name in ["en", "de"] {
-      expect run_command("build {name}.txt -o {name}.img") == CommandResult {}
-    }
-
-    scene()
-  })
+fn held_back(name: Str, count: Str) -> Text {
+  "editions: --share {name}: {count} held back, as marked or leading to a marked object\n"
 }
 
 test "one language ships with a type in its base, and the next one uses it" with scenarios {
@@ -516,8 +524,7 @@ test "--share leaves the writable limit in its edition, with what leads to it" w
 
 test "factor --share says what's wrong, and writes nothing" with scenarios {
   with_shipped(() => {
-    write_file("other.txt", "type text\nroot -\n")
-    expect run_command("build other.txt -o other.img").exit_code == 0
+    build_other()
     for (arguments, expected) in [
       ("en.img de.img -s icon -s Mode", refusal(2, "--share: there's no type named Mode")),
       ("en.img -s b -s icon -s a -s b", refusal(2, "--share: there's no type named a or b")),
@@ -553,17 +560,10 @@ fn kill_a_save() -> Text {
 }
 
 fn unfinished_tree() -> Text? {
-  files = main_host().edit_disk((edit disk) => disk.files.keys())
+  files = all_files().keys()
   last = try files.first_where(file => file.starts_with(".partial") and file.ends_with("/de.img"))
   last.trim_suffix("/de.img")
 }
-
-fn make_link(at: Str, target: Str) {
-  main_host()
-    .run_function(() => file_details.make_symlink(system.any_path(target), system.any_path(at)))
-}
-
-fn is_folder(name: Str) -> Bool { main_host().edit_disk((edit disk) => disk.is_folder(name)) }
 
 fn in_leftovers(file: Str) -> CommandResult {
   refusal(2, "{file}: this is among the leftovers of an unfinished save, so copy it out first")
@@ -689,7 +689,7 @@ test "no run removes or changes a file that it's given, wherever that is and how
     write_file(path, bytes_of(given.like))
     file = name_for(path, naming)
     if is_disk_full { set_disk_fault(:full, optional: true) }
-    before = main_host().edit_disk((edit disk) => copy disk.files)
+    before = all_files()
     result = run_command(given.command.replace("FILE", file))
     expect read_file_bytes(path) == bytes_of(given.like)
 
@@ -703,7 +703,7 @@ test "no run removes or changes a file that it's given, wherever that is and how
       is_bad_name = file.ends_with(unfinished_image) and given is not :kept_base | :source
       bad_name = refusal(2, "an edition can't be named {unfinished_image}")
       expect result == if is_bad_name { bad_name } else { in_leftovers(file) }
-      expect main_host().edit_disk((edit disk) => disk.files == before)
+      expect all_files() == before
     } else {
       saves = given is not :original | :shown
       expect result.exit_code == if saves and is_disk_full { 3 } else { 0 }
@@ -819,7 +819,7 @@ test "build doesn't replace a base that factor saves meanwhile" with scenarios {
 
 test "an option that's given twice is refused, however it's spelled" with scenarios {
   with_shipped(() => {
-    before = main_host().edit_disk((edit disk) => copy disk.files)
+    before = all_files()
     for (command, long, short, value) in [
       ("factor en.img", "--out", "-o", "v2"),
       ("factor en.img -o v2", "--min-editions", "-m", "2"),
@@ -836,7 +836,7 @@ test "an option that's given twice is refused, however it's spelled" with scenar
       }
     }
 
-    expect main_host().edit_disk((edit disk) => disk.files == before)
+    expect all_files() == before
   })
 }
 
@@ -920,15 +920,10 @@ test "an empty folder is taken just when that changes neither its owner nor its 
   })
 }
 
-fn held_back(name: Str, count: Str) -> Text {
-  "editions: --share {name}: {count} held back, as marked or leading to a marked object\n"
-}
-
 test "--share says so when it has shared nothing" with scenarios {
   with_pendants(() => {
     objects = "a = icon s \"pixels\"\nwritable s = state"
-    write_file("x.txt", "type state\ntype icon state\nroot a\n{objects}")
-    expect run_command("build x.txt -o x.img") == CommandResult {}
+    build_image("x", "type state\ntype icon state\nroot a\n{objects}")
     result = run_command("factor x.img --share icon -o v1")
     expect result.exit_code == 0 and result.stderr == held_back("icon", "1")
   })
@@ -958,7 +953,7 @@ test "--share reports each named type that the model holds back, and no other" (
     if names.has("t{shape}") and count > 0 { stderr.add(held_back("t{shape}", "{count}")) }
   }
 
-  scenarios.run(main, autostart: false, () => {
+  with_machine(() => {
     var command = "factor -o out -m {2 + seed % 2} -s {names.join(" -s ")}"
     for index, original in family.images() {
       write_file("{index}.img", original.bytes)
