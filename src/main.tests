@@ -515,9 +515,13 @@ test "--share leaves the writable limit in its edition, with what leads to it" w
 
       """
 
-    name = each("menu", "item")
-    stderr = held_back(name, "1") + held_back("state", "1")
-    expect run_command("factor en.img -s {name} -s state -o v1") == CommandResult { stdout, stderr }
+    (options, stderr) = each(
+      ("-s menu -s state", held_back("menu", "1") + held_back("state", "1")),
+      ("-s item -s state", held_back("item", "1") + held_back("state", "1")),
+      ("-s item -s icon", held_back("item", "1")),
+    )
+
+    expect run_command("factor en.img {options} -o v1") == CommandResult { stdout, stderr }
     expect run_command("verify en.img v1/en.img -b v1/base.img") == CommandResult {}
   })
 }
@@ -612,6 +616,16 @@ test "once a base is copied out, it's kept and the leftovers are removed" with s
     write_file(name, bytes_of("{kill_a_save()}/base.img"))
     expect run_command("factor nl.img -k {name} -o out").exit_code == 0
     expect bytes_of(name) == bytes_of("out/base.img") and not is_folder(".partial-tree-of-out")
+  })
+}
+
+test "another folder's leftovers stay, and an image built in them is refused" with scenarios {
+  with_shipped(() => {
+    input = "{kill_a_save()}/nl.img"
+    expect run_command("factor en.img -o other").exit_code == 0
+    expect run_command("build nl.txt -o {input}") == CommandResult {}
+    expect run_command("factor {input} --keep v1/base.img -o out") == in_leftovers(input)
+    expect bytes_of(input) == bytes_of("nl.img") and not is_folder("out")
   })
 }
 
@@ -836,7 +850,7 @@ test "an option that's given twice is refused, however it's spelled" with scenar
       }
     }
 
-    expect all_files() == before
+    expect all_files() == before and not is_folder("v2")
   })
 }
 
@@ -962,34 +976,5 @@ test "--share reports each named type that the model holds back, and no other" (
 
     result = run_command(command)
     expect result.exit_code == 0 and result.stderr == stderr
-  })
-}
-
-test "a release is made, and survives each of the mistakes that could spoil it" with scenarios {
-  with_pendants(() => {
-    write_file(".partial-tree-of-v2/note.txt", "Left by a killed run.\n")
-    stdout = """
-      image     objects before  after  bytes before  after
-      base.img               -     10             -    308
-      en.img                13      3           356     80
-      total                 13     13           356    388
-
-      """
-
-    expect run_command("factor en.img -s item -s icon -o v1")
-      == CommandResult { stdout, stderr: held_back("item", "1") }
-    shipped = ["v1/base.img", "v1/en.img"].map(file => bytes_of(file))
-    expect run_command("build de.txt -o v1/base.img") == not_replaced("v1/base.img", "a base")
-    expect run_command("build de.txt -o v1/en.img") == not_replaced("v1/en.img", "an edition")
-    expect run_command("verify en.img v1/en.img --base v1/base.img") == CommandResult {}
-
-    input = ".partial-tree-of-v2/de.img"
-    expect run_command("build de.txt -o {input}") == CommandResult {}
-    expect run_command("factor {input} --keep v1/base.img -o v2") == in_leftovers(input)
-    expect run_command("factor en.img --keep en.img --keep v1/base.img -o v3")
-      == refusal(2, "--keep was given twice (see --help)")
-
-    expect ["v1/base.img", "v1/en.img"].map(file => bytes_of(file)) == shipped
-    expect bytes_of(input) == bytes_of("de.img") and not is_folder("v2") and not is_folder("v3")
   })
 }
