@@ -8,130 +8,15 @@ import server/scenarios {
   write_file, main_host, set_disk_fault, start_command, wait_for,
 }
 import unix { Metadata }
+import ./commands/machine {
+  Naming, all_files, build_image, build_other, bytes_of, is_folder, make_folder, make_link,
+  name_for, refusal, with_examples, with_pendants, with_shipped,
+}
 import ./model
 import ./samples
 
-const english: [u8] = embed "../examples/en.txt"
-const german: [u8] = embed "../examples/de.txt"
-const japanese: [u8] = embed "../examples/ja.txt"
-
 // Runs a test's commands on a machine whose folder is empty.
-fn with_machine(scene: fn()) { scenarios.run(main, autostart: false, scene) }
-
-// Writes NAME.txt, and builds NAME.img from it.
-fn build_image(name: Str, text: [u8]) {
-  write_file("{name}.txt", text)
-  expect run_command("build {name}.txt -o {name}.img") == CommandResult {}
-}
-
-// The machine has the README's examples, and an image built from each.
-fn with_examples(scene: fn()) {
-  with_machine(() => {
-    build_image("en", english)
-    build_image("de", german)
-    build_image("ja", japanese)
-    scene()
-  })
-}
-
-// A small pendant, with these labels and this ring of modes.
-fn pendant(jog: Str, speed: Str, stop: Str, ring: Str) -> Text {
-  """
-    type text
-    type icon
-    type state
-    type mode icon mode
-    type item text *
-    type menu item...
-    root main
-    main = menu jog speed stop
-    jog = item jog_label joint
-    speed = item speed_label limit
-    stop = item stop_label octagon
-    writable limit = state "0250"
-    octagon = icon "OOOOOOOOOOOO"
-    joint_icon = icon "JJJJJJJJ"
-    world_icon = icon "WWWWWWWW"
-    joint = mode joint_icon world
-    {ring}
-    jog_label = text "{jog}"
-    speed_label = text "{speed}"
-    stop_label = text "{stop}"
-    """
-}
-
-// English and German pendants are built, and nothing has shipped.
-fn with_pendants(scene: fn()) {
-  ring = "world = mode world_icon joint"
-  with_machine(() => {
-    build_image("en", pendant("Jog", "Speed", "STOP", ring))
-    build_image("de", pendant("Tippen", "Tempo", "STOP", ring))
-    scene()
-  })
-}
-
-// Those two have shipped, in v1. Dutch is new, and has its ring written out twice.
-fn with_shipped(scene: fn()) {
-  ring = """
-    world = mode world_icon joint2
-    joint2 = mode joint_icon world2
-    world2 = mode world_icon joint
-    """
-
-  stdout = """
-    image     objects before  after  bytes before  after
-    base.img               -      7             -    264
-    en.img                13      6           356    124
-    de.img                13      6           360    128
-    total                 26     19           716    516
-
-    """
-
-  with_pendants(() => {
-    build_image("nl", pendant("Joggen", "Tempo", "Noodstop", ring))
-    expect run_command("factor en.img de.img -o v1") == CommandResult { stdout }
-    scene()
-  })
-}
-
-// Builds other.img, whose types aren't those of any other image.
-fn build_other() { build_image("other", "type text\nroot -\n") }
-
-fn bytes_of(file: Str) -> List<u8> { read_file_bytes(file) else panic("{file} is missing") }
-
-fn all_files() -> Map<Text, List<u8>> { main_host().edit_disk((edit disk) => copy disk.files) }
-
-fn make_link(at: Str, target: Str) {
-  main_host()
-    .run_function(() => file_details.make_symlink(system.any_path(target), system.any_path(at)))
-}
-
-fn is_folder(name: Str) -> Bool { main_host().edit_disk((edit disk) => disk.is_folder(name)) }
-
-fn make_folder(name: Str) {
-  main_host().edit_disk((edit disk) => disk.folders[name] = true)
-}
-
-fn refusal(exit_code: Int, message: Str) -> CommandResult {
-  CommandResult { exit_code, stderr: "editions: {message}\n" }
-}
-
-test "build says what's wrong, and writes nothing" with scenarios {
-  with_examples(() => {
-    write_file("typo.txt", "type text\nroot a\na = txt\n")
-    expect run_command("build typo.txt -o x")
-      == refusal(1, "typo.txt: line 3: there's no type named txt")
-    expect run_command("build en.img -o x") == refusal(1, "en.img: this isn't UTF-8 text")
-    expect run_command("build fr.txt -o x") == refusal(2, "fr.txt: no such file or folder")
-    expect run_command("build en.txt -o ./en.txt") == refusal(2, "--out is the source itself")
-    expect run_command("build en.txt -o no/x") == refusal(3, "no/x: no such file or folder")
-    expect read_file("x") is none
-  })
-}
-
-test "whatever fails, build leaves the old image or the new one" with scenarios {
-  with_examples(() => check_all_or_nothing("build de.txt -o {each("en.img", "new.img")}"))
-}
+pub fn with_machine(scene: fn()) { scenarios.run(main, autostart: false, scene) }
 
 test "show prints an image, and refuses what isn't one" with scenarios {
   with_examples(() => {
@@ -667,31 +552,6 @@ fn path_at(place: Place, tree: Str) -> Text {
   }
 }
 
-type Naming = direct | absolute | roundabout | by_link | by_two_links | by_linked_folder
-
-// Makes any links that it takes, and returns the name to give for the file at this path.
-fn name_for(path: Str, naming: Naming) -> Text {
-  (folder, some(name)) = "./{path}".cut_last('/') else panic("it has a slash")
-  match naming {
-    :direct => path
-    :absolute => "/here/{path}"
-    :roundabout => ".partial-tree-of-out/../v1/..//./{path}"
-    :by_link => {
-      make_link("link", path)
-      "link"
-    }
-    :by_two_links => {
-      make_link("v1/first", "../second")
-      make_link("second", "/here/{path}")
-      "v1/first"
-    }
-    :by_linked_folder => {
-      make_link("linked", folder)
-      "linked/{name}"
-    }
-  }
-}
-
 test "no run removes or changes a file that it's given, wherever that is and however it's named" (
   given: Given,
   place: Place,
@@ -722,112 +582,6 @@ test "no run removes or changes a file that it's given, wherever that is and how
       saves = given is not :original | :shown
       expect result.exit_code == if saves and is_disk_full { 3 } else { 0 }
     }
-  })
-}
-
-fn not_replaced(file: Str, kind: Str) -> CommandResult {
-  refusal(2, "{file}: this is {kind}, so it won't be replaced")
-}
-
-test "build doesn't replace a base or an edition that has shipped" with scenarios {
-  with_shipped(() => {
-    (file, kind) = each(("v1/base.img", "a base"), ("v1/en.img", "an edition"))
-    result = run_command("build de.txt -o {file}")
-    expect run_command("verify en.img v1/en.img --base v1/base.img") == CommandResult {}
-    expect result == not_replaced(file, kind)
-  })
-}
-
-test "build reports a fault in its source first, and leaves an output that it can't read"
-    with scenarios {
-  with_shipped(() => {
-    before = bytes_of("v1/base.img")
-    write_file("typo.txt", "type text\nroot a\na = txt\n")
-    expect run_command("build typo.txt -o v1/base.img")
-      == refusal(1, "typo.txt: line 3: there's no type named txt")
-
-    main_host().run_function(() => file_details.chmod("v1/base.img", 0o200))
-    expect run_command("build de.txt -o v1/base.img") == refusal(3, "v1/base.img: access is denied")
-    expect bytes_of("v1/base.img") == before
-  })
-}
-
-test "a base's header is known by its first 12 bytes, whatever its version" with scenarios {
-  with_shipped(() => {
-    header = "OBME....{each("\u{1}", "\u{2}")}\0\u{1}\0"
-    write_file("stub", header)
-    expect run_command("build de.txt -o stub") == not_replaced("stub", "a base")
-    write_file("stub", each(header[..11], header.replace("OBME", "OBMF")))
-    expect run_command("build de.txt -o stub") == CommandResult {}
-  })
-}
-
-type Harm = unharmed | cut(size: Offset) | flipped(at: Offset, bit: Bit) | added_to
-type Offset = Int where 0 <= it < 40
-type Bit = Int where 0 <= it < 8
-
-table Found | file: Str {
-  base      | "v1/base.img"
-  edition   | "v1/en.img"
-  whole     | "en.img"
-  text      | "en.txt"
-}
-
-// What a header says that its file is, if it's one that has to stay. This is from FORMAT.md.
-fn shipped_kind(bytes: [u8]) -> Str? {
-  if not bytes.starts_with("OBME") { return none }
-  match try bytes.le16(10) {
-    1 => "a base"
-    2 => "an edition"
-    else => none
-  }
-}
-
-test "no command replaces a base or an edition at its output, and build replaces all else" (
-  found: Found,
-  harm: Harm,
-  naming: Naming,
-) with scenarios {
-  with_shipped(() => {
-    var bytes = bytes_of(found.file)
-    match harm {
-      :unharmed => {}
-      :cut(size) => bytes.truncate(size)
-      :flipped(at, bit) => bytes[at] ^= u8(1) << bit
-      :added_to => bytes.push(0)
-    }
-
-    make_folder(".partial-tree-of-out")  // The roundabout name goes through it.
-    write_file("v1/found", bytes)
-    out = name_for("v1/found", naming)
-    for options in ["", "-s icon", "-k v1/base.img"] {
-      expect run_command("factor nl.img {options} -o {out}").exit_code == 3
-      expect bytes_of("v1/found") == bytes
-    }
-
-    result = run_command("build de.txt -o {out}")
-    if shipped_kind(bytes) is some(kind) {
-      expect bytes_of("v1/found") == bytes and result == not_replaced(out, kind)
-    } else {
-      expect bytes_of("v1/found") == bytes_of("de.img") and result == CommandResult {}
-    }
-  })
-}
-
-test "two builds of one new image both succeed" with scenarios {
-  with_examples(() => check_concurrent("build de.txt -o new.img", "build ja.txt -o new.img"))
-}
-
-test "build doesn't replace a base that factor saves meanwhile" with scenarios {
-  with_examples(() => {
-    check_concurrent("build ja.txt -o out/base.img", "factor en.img de.img -o out")
-
-    // An empty folder may be swapped away just as build has opened it, and then build saves
-    // nothing.
-    make_folder("empty")
-    check_concurrent("build ja.txt -o empty/base.img", "factor en.img de.img -o empty", busy: [
-      "no such file or folder",
-    ])
   })
 }
 
