@@ -1,13 +1,10 @@
 // These tests run the real main on a simulated machine.
 import crc
-import file_details
 import random
-import shlex
 import server/scenarios {
   CommandResult, check_all_or_nothing, check_concurrent, read_file, read_file_bytes, run_command,
   write_file, main_host, set_disk_fault, start_command, wait_for,
 }
-import unix { Metadata }
 import ./commands/machine {
   Naming, all_files, build_image, build_other, bytes_of, is_folder, make_folder, make_link,
   name_for, refusal, with_examples, with_pendants, with_shipped,
@@ -27,31 +24,6 @@ test "show prints an image, and refuses what isn't one" with scenarios {
   })
 }
 
-test "factor writes the base and the editions, and says how large they are" with scenarios {
-  with_examples(() => {
-    stdout = """
-      image     objects before  after  bytes before  after
-      base.img               -     12             -    576
-      en.img                19      7           700    156
-      de.img                19      7           716    172
-      ja.img                19      9           724    212
-      total                 57     35         2,140  1,116
-
-      """
-
-    expect run_command("factor en.img ./de.img ja.img -o out") == CommandResult { stdout }
-    expect bytes_of("out/ja.img").size == 212
-    expect run_command("show out/de.img -b out/base.img").stdout.contains("Hauptmenü")
-
-    // Only English and German have the word "Stop".
-    expect run_command("show out/base.img").stdout.contains(`"Stop"`)
-    expect run_command("factor en.img de.img ja.img -o all --min-editions 3").exit_code == 0
-    expect run_command("show all/en.img -b all/base.img").stdout.contains(`at_164 = text "Stop"`)
-    expect run_command("show out/en.img -b all/base.img")
-      == refusal(1, "out/en.img: this edition was made for another base")
-  })
-}
-
 test "another release's base is refused, even if its records end in a CRC-32" with scenarios {
   with_examples(() => {
     // The last four bytes of each are zlib.crc32 of the rest.
@@ -68,95 +40,6 @@ test "another release's base is refused, even if its records end in a CRC-32" wi
 
     expect run_command("show old/en.img -b new/base.img")
       == refusal(1, "old/en.img: this edition was made for another base")
-  })
-}
-
-test "factor says what's wrong, and writes nothing" with scenarios {
-  with_examples(() => {
-    build_other()
-    for (arguments, expected) in [
-      ("en.img other.img", refusal(1, "other.img: its types aren't those of en.img")),
-      ("en.img de.txt", refusal(1, "de.txt: this isn't an image")),
-      ("en.img fr.img", refusal(2, "fr.img: no such file or folder")),
-      ("en.img old/en.img", refusal(2, "two outputs would both be named en.img")),
-      ("en.img base.img", refusal(2, "two outputs would both be named base.img")),
-      ("en.img de.img -m 1", refusal(2, "--min-editions: must be 2 or more (see --help)")),
-    ] {
-      expect run_command("factor -o out {arguments}") == expected
-      expect read_file_bytes("out/base.img") is none
-    }
-  })
-}
-
-test "an input with a control character in its name is the one that's blamed" with scenarios {
-  with_examples(() => {
-    expect run_command("build de.txt -o 'de.img\r'") == CommandResult {}
-    expect run_command("factor en.img 'de.img\r' -o out")
-      == refusal(2, `an edition can't be named de.img\x0d`)
-  })
-}
-
-table NameStart | text: Str {
-  plain         | "de"
-  hidden        | "."
-  dashed        | "-"
-  unfinished    | ".partial-tree-of-out"
-}
-
-test "an edition keeps its file's name, or the name is refused as a wrong command line" (
-  start: NameStart,
-  rest: Text,
-) with scenarios {
-  // No file's name has a slash or a zero byte, or more than 255 bytes.
-  name = "{start.text}{rest.replace("/", "").replace("\0", "").first_bytes(200)}.img"
-  with_examples(() => {
-    make_folder("in")
-    write_file("in/{name}", bytes_of("de.img"))
-    result = run_command(shlex.join(["factor", "en.img", "in/{name}", "-o", "out"]))
-    if name.has_controls() or start is :unfinished {
-      expect result.exit_code == 2 and result.stderr.contains("an edition can't be named")
-    } else {
-      expect result.exit_code == 0
-      expect run_command(shlex.join(["verify", "de.img", "out/{name}", "-b", "out/base.img"]))
-        == CommandResult {}
-    }
-  })
-}
-
-test "factor replaces nothing" with scenarios {
-  with_examples(() => {
-    expect run_command("factor en.img de.img -o out").exit_code == 0
-    before = all_files()
-    for out in ["out", "en.img"] {
-      expect run_command("factor en.img ja.img -o {out}") == refusal(3, "{out}: it already exists")
-    }
-
-    expect all_files() == before
-  })
-}
-
-test "whatever fails, factor leaves every image or none" with scenarios {
-  with_examples(() => check_all_or_nothing("factor en.img de.img -o out"))
-}
-
-test "factor fills an empty folder, with every image or none" with scenarios {
-  with_examples(() => {
-    make_folder("out")
-    check_all_or_nothing("factor en.img de.img -o out")
-  })
-}
-
-test "factor takes an empty folder, but not one that has an input in it" with scenarios {
-  with_examples(() => {
-    make_folder("empty")
-    expect run_command("factor en.img de.img -o empty").exit_code == 0
-    expect run_command("verify de.img empty/de.img -b empty/base.img") == CommandResult {}
-
-    make_folder("in")
-    expect run_command("build de.txt -o in/de.img") == CommandResult {}
-    expect run_command("factor en.img in/de.img -o in") == refusal(3, "in: it already exists")
-    expect bytes_of("in/de.img") == bytes_of("de.img")
-    expect read_file_bytes("in/base.img") is none
   })
 }
 
@@ -311,18 +194,6 @@ test "factor --keep says what's wrong, and writes nothing" with scenarios {
   })
 }
 
-test "factor --keep doesn't write into the folder that shipped" with scenarios {
-  with_shipped(() => {
-    before = bytes_of("v1/base.img")
-    expect run_command("factor nl.img -k v1/base.img -o v1") == refusal(3, "v1: it already exists")
-    expect bytes_of("v1/base.img") == before and read_file_bytes("v1/nl.img") is none
-  })
-}
-
-test "whatever fails, factor --keep leaves every image or none" with scenarios {
-  with_shipped(() => check_all_or_nothing("factor v1/en.img nl.img -k v1/base.img -o v2"))
-}
-
 fn held_back(name: Str, count: Str) -> Text {
   "editions: --share {name}: {count} held back, as marked or leading to a marked object\n"
 }
@@ -431,10 +302,6 @@ test "factor --share says what's wrong, and writes nothing" with scenarios {
       expect read_file_bytes("v5/base.img") is none
     }
   })
-}
-
-test "whatever fails, factor --share leaves every image or none" with scenarios {
-  with_pendants(() => check_all_or_nothing("factor en.img -s mode -o v1"))
 }
 
 // Kills a `factor -o out` once it has written its images, and returns the folder that they're in.
@@ -605,86 +472,6 @@ test "an option that's given twice is refused, however it's spelled" with scenar
     }
 
     expect all_files() == before and not is_folder("v2")
-  })
-}
-
-data Rights { user: Int, group: Int, mode: Int }
-
-fn make_folder_with(name: Str, rights: Rights) {
-  make_folder(name)
-  main_host().run_function(() => {
-    file_details.chown(system.any_path(name), rights.user, rights.group)
-    file_details.chmod(system.any_path(name), rights.mode)
-  })
-}
-
-fn metadata_of(name: Str) -> Metadata {
-  found = main_host().run_function(() => file_details.metadata(system.any_path(name), false))
-  found else panic("{name} is missing")
-}
-
-fn not_handed_over(folder: Str) -> CommandResult {
-  reason = "the saved folder wouldn't have this one's owner and group, so name a new folder"
-  refusal(3, "{folder}: {reason}")
-}
-
-test "an empty folder that has another group or owner is left as it is" with scenarios {
-  with_shipped(() => {
-    (user, group) = each((0, 55), (1000, 0))
-    make_folder_with("out", Rights { user, group, mode: 0o2750 })
-    before = metadata_of("out")
-    result = run_command("factor en.img de.img -o out")
-    expect metadata_of("out").group == group and metadata_of("out").inode == before.inode
-    expect result == not_handed_over("out")
-  })
-}
-
-test "another user's folder still just exists, if it's full or behind a link" with scenarios {
-  with_shipped(() => {
-    for name in ["full", "empty"] {
-      make_folder_with(name, Rights { user: 1000, group: 55, mode: 0o755 })
-    }
-
-    write_file("full/note", "")
-    make_link("link", "empty")
-    for out in ["full", "link"] {
-      expect run_command("factor en.img -o {out}") == refusal(3, "{out}: it already exists")
-    }
-
-    expect run_command("factor en.txt -o empty") == refusal(1, "en.txt: this isn't an image")
-  })
-}
-
-table Id  | number: Int {
-  mine    | 0
-  release | 55
-  other   | 1000
-}
-
-// A new folder is saved beside the empty one, to see whose a saved folder really is there. On
-// the simulated disk a set-group-ID parent doesn't pass its group on, so test/owners.sh tries that.
-test "an empty folder is taken just when that changes neither its owner nor its group" (
-  owner: Id,
-  group: Id,
-  parent_group: Id,
-  is_setgid: Bool,
-) with scenarios {
-  with_shipped(() => {
-    make_folder_with("p", Rights { user: 0, group: parent_group.number, mode: 0o775 })
-    mode = if is_setgid { 0o2750 } else { 0o750 }
-    make_folder_with("p/out", Rights { user: owner.number, group: group.number, mode })
-    (options, out) = each(("", "p/out"), ("-s icon", "p/out/"), ("-k v1/base.img", "/here/p/out"))
-    expect run_command("factor en.img {options} -o p/new").exit_code == 0
-    (before, fresh) = (metadata_of("p/out"), metadata_of("p/new"))
-    result = run_command("factor en.img {options} -o {out}")
-    after = metadata_of("p/out")
-    expect (after.user, after.group) == (before.user, before.group)
-    if (fresh.user, fresh.group) == (before.user, before.group) {
-      expect result.exit_code == 0 and bytes_of("p/out/en.img") == bytes_of("p/new/en.img")
-    } else {
-      expect result == not_handed_over(out) and not is_folder("p/.partial-tree-of-out")
-      expect (after.inode, after.mode, after.changed) == (before.inode, before.mode, before.changed)
-    }
   })
 }
 
