@@ -4,13 +4,18 @@ import server/scenarios {
   CommandResult, check_all_or_nothing, check_concurrent, main_host, read_file, run_command,
   write_file,
 }
-import ./machine { Naming, bytes_of, make_folder, name_for, refusal, with_examples, with_shipped }
+import ./machine {
+  Naming, bytes_of, make_folder, name_for, refusal, small_menu, with_examples, with_shipped,
+}
 
 test "build says what's wrong, and writes nothing" with scenarios {
   with_examples(() => {
     write_file("typo.txt", "type text\nroot a\na = txt\n")
     expect run_command("build typo.txt -o x")
       == refusal(1, "typo.txt: line 3: there's no type named txt")
+    write_file("typo.txt", small_menu("Jog").replace("menu jog next", "menu jog label"))
+    expect run_command("build typo.txt -o x")
+      == refusal(1, "typo.txt: line 5: label has the type text, which its slot doesn't take")
     expect run_command("build en.img -o x") == refusal(1, "en.img: this isn't UTF-8 text")
     expect run_command("build fr.txt -o x") == refusal(2, "fr.txt: no such file or folder")
     expect run_command("build en.txt -o ./en.txt") == refusal(2, "--out is the source itself")

@@ -79,6 +79,24 @@ pub fn with_shipped(scene: fn()) {
   })
 }
 
+// A menu with this label, a cycle, a writable object, and an object that nothing leads to.
+pub fn small_menu(label: Str) -> Text {
+  """
+    type text
+    type item text *
+    type menu item...
+    root main
+    main = menu jog next
+    jog = item label limit
+    next = item arrow next
+    label = text "{label}"
+    arrow = text "\\x1b>"
+    writable limit = text "\\xfa\\x00"
+    spare = text "Old"
+
+    """
+}
+
 // Writes NAME.txt, and builds NAME.img from it.
 pub fn build_image(name: Str, text: [u8]) {
   write_file("{name}.txt", text)

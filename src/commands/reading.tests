@@ -1,6 +1,63 @@
 // `show` and `verify`, which only read.
 import server/scenarios { CommandResult, run_command }
-import ./machine { build_image, refusal, with_examples }
+import ./machine { build_image, refusal, small_menu, with_examples }
+import ../main { with_machine }
+
+// Two small menus are factored into out. Each loses the object that nothing leads to.
+fn with_small_menus(scene: fn()) {
+  stdout = """
+    image     objects before  after  bytes before  after
+    base.img               -      2             -    120
+    en.img                 7      4           188     88
+    de.img                 7      4           196     96
+    total                 14     10           384    304
+
+    """
+
+  with_machine(() => {
+    build_image("en", small_menu("Jog"))
+    build_image("de", small_menu("Rückwärts"))
+    expect run_command("factor en.img de.img -o out") == CommandResult { stdout }
+    scene()
+  })
+}
+
+test "show lists a whole image, a base, and an edition with its part of the base" with scenarios {
+  types = "type text\ntype item text *\ntype menu item...\n"
+  whole = """
+    root at_92
+    at_92 = menu at_108 at_124
+    at_108 = item at_140 at_164
+    at_124 = item at_152 at_124
+    at_140 = text "Jog"
+    at_152 = text "\\x1b>"
+    writable at_164 = text "\\xfa\\x00"
+    at_176 = text "Old"
+
+    """
+
+  shared = """
+    base_92 = item base_108 base_92
+    base_108 = text "\\x1b>"
+
+    """
+
+  german = """
+    root at_32
+    at_32 = menu at_48 base_92
+    at_48 = item at_64 at_84
+    at_64 = text "Rückwärts"
+    writable at_84 = text "\\xfa\\x00"
+
+    """
+
+  with_small_menus(() => {
+    expect run_command("show en.img") == CommandResult { stdout: types + whole }
+    expect run_command("show out/base.img") == CommandResult { stdout: "{types}root -\n{shared}" }
+    expect run_command("show out/de.img --base out/base.img")
+      == CommandResult { stdout: types + german + shared }
+  })
+}
 
 test "show prints an image, and refuses what isn't one" with scenarios {
   with_examples(() => {
@@ -42,5 +99,13 @@ test "verify accepts an edition's own original, and no other" with scenarios {
       == refusal(1, "out/de.img: it doesn't read as en.img does: {difference}")
     expect run_command("verify out/en.img en.img -b out/base.img")
       == refusal(1, "out/en.img: this is an edition, not a whole image")
+  })
+}
+
+test "verify names the original's object that differs" with scenarios {
+  with_small_menus(() => {
+    difference = "the original's object at 140 has other contents"
+    expect run_command("verify en.img out/de.img --base out/base.img")
+      == refusal(1, "out/de.img: it doesn't read as en.img does: {difference}")
   })
 }
