@@ -24,6 +24,9 @@ pub fn sample_base(objects: Str) -> Image {
   image.open_base(out.finish(layout.null)) catch e { panic("{e}") }
 }
 
+// Makes the checksum fit an image that has been changed, so that the later checks are reached.
+pub fn mend_checksum(edit bytes: List<u8>) { bytes.store_le32(4, crc.crc32(0, bytes[8..])) }
+
 // Flips each bit of an image in turn and mends the checksum, and returns those that still open.
 // Plain damage never gets past the checksum, so these are what try the code that comes after it.
 pub fn forgeries_of(good: Image) -> List<Image> {
@@ -32,7 +35,7 @@ pub fn forgeries_of(good: Image) -> List<Image> {
     for bit in 0..8 {
       var bytes = copy good.bytes
       bytes[at] ^= u8(1) << bit
-      bytes.store_le32(4, crc.crc32(0, bytes[8..]))
+      mend_checksum(edit bytes)
       forged.push(image.open_whole(bytes) catch _ { continue })
     }
   }

@@ -1,5 +1,4 @@
 // `factor --keep`, which makes editions for a base that has shipped.
-import crc
 import server/scenarios { CommandResult, read_file_bytes, run_command, write_file }
 import ./machine { build_image, build_other, bytes_of, refusal, with_examples, with_shipped }
 import ../samples
@@ -57,7 +56,7 @@ test "a base with no fingerprint is kept without one, under any name" with scena
   with_shipped(() => {
     var bytes = bytes_of("v1/base.img")
     bytes.store_le32(20, 0)
-    bytes.store_le32(4, crc.crc32(0, bytes[8..]))
+    samples.mend_checksum(edit bytes)
     write_file("old.bin", bytes)
     expect run_command("factor nl.img -k old.bin -o v2").exit_code == 0
     expect bytes_of("v2/base.img") == bytes
