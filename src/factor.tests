@@ -166,23 +166,30 @@ test "each edition reads as the model does, and holds just what it has to" (seed
 
 // Tries every threshold, up to one that no object can meet.
 fn expect_as_modeled(family: Family, names: [Text] = []) {
-  equal = family.equal_pairs()
-  for threshold in 2..=max(family.roots.size + 1, 3) {
-    expect_placement(family, equal, threshold, names)
+  (originals, equal) = (family.images(), family.equal_pairs())
+  asked_for = family.asked_for(names).filter(node => family.fits_a_base(node))
+  for threshold in 2..=max(originals.size + 1, 3) {
+    expect_placement(family, equal, factor(originals, threshold, names), (node, users) => {
+      users.size >= threshold or asked_for.any(other => equal.has((node, other)))
+    })
   }
 }
 
-fn expect_placement(family: Family, equal: Set<(Int, Int)>, threshold: Threshold, names: [Text]) {
-  Factored { base, editions } = factor(family.images(), threshold, names)
+// Each reachable node is stored once, in the right image, and nothing else is. `belongs_in_base` is
+// given a node, and the editions that use an equal of it.
+fn expect_placement(
+  family: Family,
+  equal: Set<(Int, Int)>,
+  factored: Factored,
+  belongs_in_base: fn(Int, Set<Int>) -> Bool,
+) {
   reachable = family.reachable()
-  asked_for = family.asked_for(names).filter(node => family.fits_a_base(node))
   var base_links = Map<Int, Link>()
-  for index, edition in editions {
-    found = read_against(family, index, edition, base)
+  for index, edition in factored.editions {
+    found = read_against(family, index, edition, factored.base)
     for node, link in found {
       users = Set.of(reachable.filter(n => equal.has((node, n))).map(n => family.nodes[n].edition))
-      is_asked_for = asked_for.any(n => equal.has((node, n)))
-      expect layout.is_in_base(link) == (users.size >= threshold or is_asked_for)
+      expect layout.is_in_base(link) == belongs_in_base(node, users)
       if layout.is_in_base(link) { base_links[node] = link }
     }
 
@@ -192,7 +199,7 @@ fn expect_placement(family: Family, equal: Set<(Int, Int)>, threshold: Threshold
   }
 
   expect_one_copy_each(base_links, equal)
-  expect Set.of(base_links.values()).size == base.starts.size
+  expect Set.of(base_links.values()).size == factored.base.starts.size
 }
 
 fn expect_one_copy_each(links: Map<Int, Link>, equal: Set<(Int, Int)>) {
@@ -201,25 +208,28 @@ fn expect_one_copy_each(links: Map<Int, Link>, equal: Set<(Int, Int)>) {
   }
 }
 
-// Otherwise a change to the generator could leave the test above with little to try.
-test "a fixed set of random families has each kind of case, and is factored as modeled" {
+// Factors a fixed set of random families, of which five or more have to have each wanted case.
+// Otherwise a change to the generator could leave the drawn tests with little to try.
+fn expect_fixed_set<E>(names: [Text], find_cases: fn(Family) -> Set<Text> fails E, wanted: [Str]) {
   var seen = Map<Text, Int>()
   for seed in u64(0)..100 {
     family = model.random_family(seed)
-    expect_as_modeled(family)
-    for name in cases_in(family) { seen.increment(name) }
+    expect_as_modeled(family, names)
+    for case in find_cases(family) { seen.increment(case) }
   }
 
-  for name in [
+  for case in wanted { expect (seen.get(case) else 0) >= 5 }
+}
+
+test "a fixed set of random families has each kind of case, and is factored as modeled" {
+  expect_fixed_set([], cases_in, [
     "a null root",
     "both marks",
     "a typed link into the base",
     "a typed link in the base",
     "a loop in the base",
     "more shared by 4 than by 5",
-  ] {
-    expect (seen.get(name) else 0) >= 5
-  }
+  ])
 }
 
 fn cases_in(family: Family) -> Set<Text> {
@@ -286,22 +296,14 @@ test "a whole image has to have a kept base's types, in the same order" {
 // The first few of a random family's editions have shipped, and the rest are new.
 test "editions for a kept base read as the model does, and hold just what it lacks" (seed: u64) {
   family = model.random_family(seed)
-  (originals, equal, reachable) = (family.images(), family.equal_pairs(), family.reachable())
+  originals = family.images()
   (shipped_count, threshold) = (1 + Int(seed % u64(originals.size)), each(2, 3))
   base = factor(originals[..shipped_count], threshold).base
   kept = keep([base].list() + originals).factored
   expect kept.base.bytes == base.bytes and kept.editions.size == originals.size
-  for index, edition in kept.editions {
-    found = read_against(family, index, edition, base)
-    for node, link in found {
-      users = Set.of(reachable.filter(n => equal.has((node, n))).map(n => family.nodes[n].edition))
-      expect layout.is_in_base(link) == (users.count(user => user < shipped_count) >= threshold)
-    }
-
-    expect_one_copy_each(found, equal)
-    expect Set.of(found.values().filter(link => not layout.is_in_base(link))).size
-      == edition.starts.size
-  }
+  expect_placement(family, family.equal_pairs(), kept, (_, users) => {
+    users.count(user => user < shipped_count) >= threshold
+  })
 }
 
 test "an edition for a kept base is the one that shipped, whatever the other inputs" (seed: u64) {
@@ -369,12 +371,9 @@ test "an edition's unreachable objects and second copies count as they would in 
     == total_after([sample(`a = n b c c; b = n "linked"; c = n "copied"`)])
 }
 
-// The root is `a`. Objects may have the type `n` or `s`, and --share names `s`.
+// Objects may have the type `n` or `s`, and --share names `s`.
 fn shared_placement(editions: [Str], threshold: Threshold = 2) -> List<Text> {
-  originals = editions.map(objects => {
-    source.build("type n *...\ntype s *...\nroot a\n" + objects.replace("; ", "\n"))
-  })
-
+  originals = editions.map(objects => sample(objects, "type n *...; type s *..."))
   data_in(factor(originals, threshold, ["s"]))
 }
 
@@ -436,16 +435,8 @@ test "with named types, each edition reads as the model does, and holds just the
 }
 
 test "a fixed set of random families has each kind of named object, and is factored as modeled" {
-  var seen = Map<Text, Int>()
-  for seed in u64(0)..100 {
-    family = model.random_family(seed)
-    expect_as_modeled(family, ["t0"])
-    for name in named_cases_in(family) { seen.increment(name) }
-  }
-
-  for name in ["unreachable", "marked", "leads to a marked one", "leads to another type"] {
-    expect (seen.get(name) else 0) >= 5
-  }
+  wanted = ["unreachable", "marked", "leads to a marked one", "leads to another type"]
+  expect_fixed_set(["t0"], named_cases_in, wanted)
 }
 
 // The kinds of object that naming the type t0 meets.

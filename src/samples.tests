@@ -5,9 +5,9 @@ import ./layout
 import ./source
 import ./writer { Writer }
 
-// Builds an image from objects that are separated by `; `. Their type is `n`, and the root is `a`.
-pub fn sample(objects: Str) -> Image {
-  source.build("type n n...\nroot a\n" + objects.replace("; ", "\n")) catch e { panic("{e}") }
+// Builds an image from objects, and types, that are separated by `; `. The root is `a`.
+pub fn sample(objects: Str, types: Str = "type n n...") -> Image {
+  source.build("{types}; root a; {objects}".replace("; ", "\n")) catch e { panic("{e}") }
 }
 
 // A base with just these objects, even if `factor` would never make it. They start at 52.
