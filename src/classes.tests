@@ -1,6 +1,6 @@
 import ./factor { Factored }
 import ./model
-import ./samples { sample }
+import ./samples { sample, sample_base }
 
 fn class_count(editions: [Str]) -> Int { classify(editions.map(objects => sample(objects))).count }
 
@@ -20,10 +20,14 @@ test "marked objects are never equal, and nor is what leads to different ones" {
   expect class_count([objects]) == 3 and class_count([objects, objects]) == 6
 }
 
-test "there have to be fewer objects than the limit, in all the editions together" {
+test "there have to be fewer objects than the limit, in all the inputs and the base together" {
   editions = [sample(`a = n b; b = n`), sample(`a = n`)]
   expect classify(editions, object_limit: 4).count == 2
   expect classify(editions, object_limit: 3) fails TooManyObjects {}
+
+  base = sample_base(`a = n "x"`)
+  expect classify(editions, base, object_limit: 5).count == 3
+  expect classify(editions, base, object_limit: 4) fails TooManyObjects {}
 }
 
 test "agrees with the model on which objects are equal" (seed: u64) {
@@ -45,37 +49,37 @@ test "agrees with the model on which objects are equal" (seed: u64) {
 test "an edition with its base has the classes that its original has" (seed: u64) {
   originals = model.random_family(seed).images()
   Factored { base, editions } = factor.factor(originals, each(2, 3))
-  expect classify([base].list() + editions).count == classify(originals).count
+  expect classify(editions, base).count == classify(originals).count
 
-  classes = classify([base].list() + originals + editions)
-  expect Set.of(base.starts.filter_map(at => classes.of(0, at))).size == base.starts.size
+  classes = classify(originals + editions, base)
+  expect Set.of(base.starts.map(at => classes.of_base(at))).size == base.starts.size
+  expect base.starts.all(at => classes.of_base(at) < classes.count)
   for index, edition in editions {
-    before = classes.of_target(u32(1 + index), originals[index].root())
-    after = classes.of_target(u32(1 + originals.size + index), edition.root())
+    before = classes.of_target(u32(index), originals[index].root())
+    after = classes.of_target(u32(originals.size + index), edition.root())
     expect (before != after) == edition.starts.any(at => edition.object(at).is_marked())
   }
 }
 
 // Real hashes almost never collide in a test, so this is what tries the exact comparison.
 test "the classes don't depend on the hashes" (seed: u64) {
-  images = model.random_family(seed).images()
-  surveys =
-    images.map(edition => survey.survey(edition, 0).map(entry => Reached { ..entry, hash: 15 }))
-  tables = images.map(edition => List.filled(edition.cell_count(), no_class))
-  var classes = Classes { count: 0, tables }
-  cyclic = classes.settle_acyclic(images, surveys)
+  inputs = model.random_family(seed).images()
+  colliding = inputs.map(input => survey.survey(input, 0).map(one => Reached { ..one, hash: 15 }))
+  images = Images { inputs, base: none }
+  var classes = Classes(images)
+  cyclic = classes.settle_acyclic(images, Surveys { base: [], inputs: colliding })
   classes.settle_cyclic(images, cyclic)
-  expect classes == classify(images)
+  expect classes == classify(inputs)
 }
 
 // A lookup compares an object with every group that has its hash, so this is what keeps it quick.
 // Chance alone gives these few thousand hashes three repeats less than once in a billion runs.
 test "groups almost never share a hash, however many editions there are" (seed: u64) {
-  images = model.random_family(seed).images().repeat(40)
-  surveys = survey.survey_all(images)
-  hashes = Set.of(surveys.flat_map(reached => reached.map(entry => entry.hash)))
-  tables = images.map(edition => List.filled(edition.cell_count(), no_class))
-  var classes = Classes { count: 0, tables }
+  inputs = model.random_family(seed).images().repeat(40)
+  surveys = survey.survey_all(inputs)
+  hashes = Set.of(surveys.inputs.flat_map(reached => reached.map(entry => entry.hash)))
+  images = Images { inputs, base: none }
+  var classes = Classes(images)
   cyclic = classes.settle_acyclic(images, surveys)
   expect classes.count + cyclic.lookalikes.block_count - hashes.size < 3
 }

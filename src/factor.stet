@@ -13,7 +13,8 @@ import ./writer { TooLarge, Writer }
 // How many editions have to use an object for it to go in the base.
 pub type Threshold = Int where it >= 2, "must be 2 or more"
 
-// The image at this index doesn't have the first one's types.
+// The input at this index doesn't have the types of the kept base, or with none, of the first
+// input.
 pub data DifferentTypes { index: Size }
 
 // No type has any of these names. They're sorted, with no repeats.
@@ -39,24 +40,18 @@ pub spec fn declares_all(types: [ObjectType], names: [Text]) -> Bool {
   }
 }
 
-// What `keep` takes: a base, and then inputs that are each whole or an edition of that base.
-pub spec fn is_base_and_inputs(images: [Image]) -> Bool {
-  images.size > 0
-    and rules.is_base(images[0])
-    and every n in 1..images.size { is_input_for(images[n], images[0]) }
-}
-
+// What `keep` takes: a whole image, or an edition of the base.
 pub spec fn is_input_for(input: Image, base: Image) -> Bool {
   if input.kind == :edition { rules.is_edition_of(input, base) } else { rules.is_whole(input) }
 }
 
 // The base is the very one that was given, and each input has its counterpart.
-pub spec fn keeps_the_base(images: [Image], factored: Factored) -> Bool {
-  images.size == 1 + factored.editions.size
-    and factored.base.bytes == images[0].bytes
+pub spec fn keeps_the_base(base: Image, inputs: [Image], factored: Factored) -> Bool {
+  factored.base.bytes == base.bytes
     and rules.is_base(factored.base)
-    and every n in 0..factored.editions.size {
-      is_counterpart(images[n + 1], factored.editions[n], factored.base)
+    and factored.editions.size == inputs.size
+    and every n in 0..inputs.size {
+      is_counterpart(inputs[n], factored.editions[n], factored.base)
     }
 }
 
@@ -89,12 +84,12 @@ pub fn factor(
   }
 
   // Too many objects is a fault of the inputs too, so it's found before a wrong name is.
-  var packer = Packer(originals)
+  var packer = Packer(originals, classes.classify(originals))
   is_named = named_types(originals[0].types, shared_types)
   is_pinned = pinning.pinned_classes(originals, packer.classes, is_named)
   base_bytes = packer.pack_base(threshold, is_pinned, max_base_size)
   base = image.open_base(base_bytes) catch damage { panic("the base is sound, but {damage}") }
-  packed = List.filled_by(originals.size, edition => packer.pack_edition(edition, base.checksum()))
+  packed = List.filled_by(originals.size, n => packer.pack_edition(n, base.checksum()))
   read_all_back(originals, packed, base)
 }
 
@@ -112,24 +107,24 @@ fn named_types(types: [ObjectType], names: [Text]) -> List<Bool> fails UnknownTy
   types.map(declared => names.has(declared.name))
 }
 
-// The first image is the base to keep. Each of the others is a whole image, which becomes an
-// edition of it and is checked as in `factor`, or is already one, and stays as it is. They come in
-// one list because they're classified together.
-pub fn keep(images: [Image]) -> Kept fails DifferentTypes | EqualObjects | TooManyObjects {
-  require images.size > 0, images[0].kind == :base
-  proved require is_base_and_inputs(images)
-  claim if succeeds { keeps_the_base(images, result.factored) }
+// An input that's a whole image becomes an edition of the base, and is checked as in `factor`. One
+// that's already an edition of it stays as it is.
+pub fn keep(base: Image, inputs: [Image]) -> Kept
+    fails DifferentTypes | EqualObjects | TooManyObjects {
+  require base.kind == :base
+  proved require rules.is_base(base)
+  proved require every input in inputs { is_input_for(input, base) }
+  claim if succeeds { keeps_the_base(base, inputs, result.factored) }
 
-  (base, inputs) = (images[0], images[1..])
-  if images.find_where(one => one.kind == :whole and one.types != base.types) is some(index) {
+  if inputs.find_where(one => one.kind == :whole and one.types != base.types) is some(index) {
     fail DifferentTypes { index }
   }
 
-  var packer = Packer(images)
-  packer.adopt_base()
+  var packer = Packer(inputs, classes.classify(inputs, base))
+  packer.adopt_base(base)
   packed = List.filled_by(inputs.size, n => {
     if inputs[n].kind == :edition { return List<u8>() }
-    packer.pack_edition(n + 1, base.checksum()) catch _ {
+    packer.pack_edition(n, base.checksum()) catch _ {
       panic("an edition is no larger than its original")
     }
   })
@@ -138,7 +133,7 @@ pub fn keep(images: [Image]) -> Kept fails DifferentTypes | EqualObjects | TooMa
     if inputs[n].kind == :edition { inputs[n] } else { read_back(inputs[n], packed[n], base) }
   })
 
-  figures = payoff.measure(images, packer.classes, editions)
+  figures = payoff.measure(base, inputs, packer.classes, editions)
   Kept { factored: Factored { base, editions }, payoff: figures }
 }
 
@@ -168,17 +163,16 @@ fn read_back(original: Image, take bytes: List<u8>, base: Image) -> Image {
 }
 
 type Packer {
-  originals: [Image],  // With a kept base, that comes first.
+  inputs: [Image],
   classes: Classes,
   links: List<Link>,  // For each class, its copy in the base or in the edition being packed.
 }
 
-// One object of an original, which is copied to stand for its whole class.
-type Copied { edition: u32, from: u32, class: u32 }
+// One object of the input at this position, which is copied to stand for its whole class.
+type Copied { input: u32, from: u32, class: u32 }
 
-fn Packer.new(originals: [Image]) -> Packer {
-  found = classes.classify(originals)
-  Packer { originals, links: List.filled(found.count, null), classes: found }
+fn Packer.new(inputs: [Image], take classes: Classes) -> Packer {
+  Packer { inputs, links: List.filled(classes.count, null), classes }
 }
 
 // An edition that uses an object also uses all that it leads to. So whatever a shared object leads
@@ -191,20 +185,20 @@ fn Packer.pack_base(
   is_pinned: [Bool],
   max_size: Size,
 ) -> List<u8> {
-  var out = Writer(:base, @originals[0].types, max_size), copies = List<Copied>()
+  var out = Writer(:base, @inputs[0].types, max_size), copies = List<Copied>()
   var user_counts = List.filled(@classes.count, u32(0))
   var last_users = List<u32?>.filled(@classes.count, none)
-  for index, original in @originals {
-    edition = u32(index)
+  for index, original in @inputs {
+    input = u32(index)
     for from in original.starts {
-      class = @classes.of(edition, from) else continue
-      if last_users[class] == edition { continue }
-      last_users[class] = edition
+      class = @classes.of(input, from) else continue
+      if last_users[class] == input { continue }
+      last_users[class] = input
       user_counts[class] += 1
       users_needed = if is_pinned[class] { 1 } else { threshold }
       if user_counts[class] == users_needed {
         @links[class] = layout.base_link(out.add_like(original.object(from)))
-        copies.push(Copied { edition, from, class })
+        copies.push(Copied { input, from, class })
       }
     }
   }
@@ -213,11 +207,11 @@ fn Packer.pack_base(
   out.finish(null)
 }
 
-// Takes the first image as the base, in place of packing one. With two equal objects in it, there
-// would be no telling which of them a shipped edition links to.
-fn Packer.adopt_base(edit self) {
-  for at in @originals[0].starts {
-    class = @classes.of(0, at) else panic("each object in a base has a class")
+// Takes a kept base, in place of packing one. With two equal objects in it, there would be no
+// telling which of them a shipped edition links to.
+fn Packer.adopt_base(edit self, base: Image) {
+  for at in base.starts {
+    class = @classes.of_base(at)
     if @links[class] != null {
       fail EqualObjects { first: layout.offset_of(@links[class]), second: at }
     }
@@ -226,19 +220,20 @@ fn Packer.adopt_base(edit self) {
   }
 }
 
-fn Packer.pack_edition(edit self, edition: Size, base_checksum: u32) -> List<u8> {
-  original = @originals[edition]
+// Makes the edition of the whole image at this position among the inputs.
+fn Packer.pack_edition(edit self, input: Size, base_checksum: u32) -> List<u8> {
+  original = @inputs[input]
   var out = Writer(:edition, []), copies = List<Copied>()
   for from in original.starts {
-    class = @classes.of(edition, from) else continue
+    class = @classes.of(input, from) else continue
     if @links[class] == null {
       @links[class] = out.add_like(original.object(from))
-      copies.push(Copied { edition: u32(edition), from, class })
+      copies.push(Copied { input: u32(input), from, class })
     }
   }
 
   @set_links(edit out, copies)
-  root = @new_link(edition, original.root())
+  root = @new_link(input, original.root())
 
   // Below the threshold, another edition may need its own copy of the same class.
   for copied in copies { @links[copied.class] = null }
@@ -247,15 +242,15 @@ fn Packer.pack_edition(edit self, edition: Size, base_checksum: u32) -> List<u8>
 
 fn Packer.set_links(self, edit out: Writer, copies: [Copied]) {
   for copied in copies {
-    object = @originals[copied.edition].object(copied.from)
+    object = @inputs[copied.input].object(copied.from)
     to = layout.offset_of(@links[copied.class])
     for position in 0..object.link_count() {
-      out.set_link(to, position, @new_link(copied.edition, object.link(position)))
+      out.set_link(to, position, @new_link(copied.input, object.link(position)))
     }
   }
 }
 
-inline fn Packer.new_link(self, edition: Size, link: Link) -> Link {
+inline fn Packer.new_link(self, input: Size, link: Link) -> Link {
   if link == null { return null }
-  @links[@classes.of(edition, link) else panic("what a reached object links to is reached")]
+  @links[@classes.of(input, link) else panic("what a reached object links to is reached")]
 }

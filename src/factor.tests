@@ -11,7 +11,7 @@ fn placement(editions: [Str], threshold: Threshold = 2) -> List<Text> {
 }
 
 fn kept_placement(base: Str, inputs: [Str]) -> List<Text> {
-  data_in(keep([sample_base(base)].list() + inputs.map(objects => sample(objects))).factored)
+  data_in(keep(sample_base(base), inputs.map(objects => sample(objects))).factored)
 }
 
 fn data_in(factored: Factored) -> List<Text> {
@@ -282,15 +282,15 @@ test "a marked object stays in its edition, though a kept base has one like it" 
 
 test "a base with equal objects can't be kept, even if nothing uses them" {
   base = sample_base(each(`a = n "x"; b = n "x"`, `a = n b; b = n a`, `a = n a; b = n a`))
-  expect keep([base, sample(`a = n "y"`)]) fails EqualObjects { first: 52, second: 64 }
+  expect keep(base, [sample(`a = n "y"`)]) fails EqualObjects { first: 52, second: 64 }
 }
 
 test "a whole image has to have a kept base's types, in the same order" {
   (first, swapped) =
     (source.build("type a\ntype b\nroot -"), source.build("type b\ntype a\nroot -"))
   Factored { base, editions } = factor([first], 2)
-  expect keep([base, editions[0], first, swapped]) fails DifferentTypes { index: 3 }
-  expect keep([base, swapped, swapped]) fails DifferentTypes { index: 1 }
+  expect keep(base, [editions[0], first, swapped]) fails DifferentTypes { index: 2 }
+  expect keep(base, [swapped, swapped]) fails DifferentTypes { index: 0 }
 }
 
 // The first few of a random family's editions have shipped, and the rest are new.
@@ -299,7 +299,7 @@ test "editions for a kept base read as the model does, and hold just what it lac
   originals = family.images()
   (shipped_count, threshold) = (1 + Int(seed % u64(originals.size)), each(2, 3))
   base = factor(originals[..shipped_count], threshold).base
-  kept = keep([base].list() + originals).factored
+  kept = keep(base, originals).factored
   expect kept.base.bytes == base.bytes and kept.editions.size == originals.size
   expect_placement(family, family.equal_pairs(), kept, (_, users) => {
     users.count(user => user < shipped_count) >= threshold
@@ -310,13 +310,13 @@ test "an edition for a kept base is the one that shipped, whatever the other inp
   var rng = random.new(seed)
   originals = model.random_family(seed).images()
   shipped = factor(originals[..1 + rng.below(originals.size)], each(2, 3))
-  alone = originals.map(original => keep([shipped.base, original]).factored.editions[0])
+  alone = originals.map(original => keep(shipped.base, [original]).factored.editions[0])
   expect alone[..shipped.editions.size] == shipped.editions
 
   // Any of them, in any order, each as a whole image or as an edition.
   chosen = List.filled_by(1 + rng.below(8), _ => rng.below(originals.size))
   inputs = chosen.map(n => if rng.below(2) == 0 { originals[n] } else { alone[n] })
-  expect keep([shipped.base].list() + inputs).factored.editions == chosen.map(n => alone[n])
+  expect keep(shipped.base, inputs).factored.editions == chosen.map(n => alone[n])
 }
 
 fn total_after(originals: [Image]) -> Int {
@@ -333,10 +333,10 @@ test "a kept base's figures are those of the model, and of really factoring agai
   chosen = List.filled_by(1 + rng.below(4), _ => rng.below(originals.size))
   inputs = chosen.map(n => {
     if rng.below(2) == 0 { return originals[n] }
-    keep([base, originals[n]]).factored.editions[0]
+    keep(base, [originals[n]]).factored.editions[0]
   })
 
-  kept = keep([base].list() + inputs)
+  kept = keep(base, inputs)
   expect kept.payoff.total_with_new_base == total_after(chosen.map(n => originals[n]))
 
   var used = Set<Link>()
@@ -364,7 +364,7 @@ test "an edition's unreachable objects and second copies count as they would in 
   out.set_link(unreachable, 0, lost)
   edition = image.open_edition(out.finish(32, base.checksum()), base)
 
-  kept = keep([base, edition])
+  kept = keep(base, [edition])
   expect kept.factored.editions == [edition]
   expect kept.payoff.unused_bytes == 16 + 12
   expect kept.payoff.total_with_new_base
@@ -474,7 +474,7 @@ test "a base with named types can be kept, and gives the editions that shipped" 
   originals = family.images()
   count = 1 + rng.below(originals.size)
   shipped = factor(originals[..count], each(2, 3), family.random_names(edit rng))
-  kept = keep([shipped.base].list() + originals)
+  kept = keep(shipped.base, originals)
   expect kept.factored.base == shipped.base and kept.factored.editions[..count] == shipped.editions
   expect kept.payoff == Payoff { unused_bytes: 0, total_with_new_base: total_after(originals) }
 }

@@ -227,28 +227,20 @@ fn load_inputs(files: [cli.File], base: Image) -> List<Image> {
   cores.map(files, file => load_input(file, base))
 }
 
-// The base, and then each input.
-fn load_with_base(base_file: cli.File, files: [cli.File]) -> List<Image> {
-  claim if succeeds { factor.is_base_and_inputs(result) }
-  claim if succeeds {
-    result.size == 1 + files.size
-      and came_from(result[0], base_file)
-      and every n in 0..files.size { came_from(result[n + 1], files[n]) }
-  }
+fn load_base(file: cli.File) -> Image {
+  claim if succeeds { rules.is_base(result) }
+  claim if succeeds { came_from(result, file) }
 
-  base = load(base_file, image.open_base)
-  var images = load_inputs(files, base)
-  images.insert(0, base)
-  images
+  load(file, image.open_base)
 }
 
 fn keep_base(base_file: cli.File, files: Files, out: cli.File) {
   // Nothing is saved but the base that was named, and a checked edition for each of the files.
   claim before save_all(_, _, saved) {
-    any load_with_base(from_base, from) returned images {
-      identical(from_base, base_file)
-        and identical(from, files)
-        and factor.keeps_the_base(images, saved)
+    any load_inputs(from, base) returned inputs {
+      identical(from, files)
+        and came_from(base, base_file)
+        and factor.keeps_the_base(base, inputs, saved)
     }
   }
 
@@ -261,10 +253,11 @@ fn keep_base(base_file: cli.File, files: Files, out: cli.File) {
   names = edition_names(files)
   refuse_leftover(base_file, leftovers.is_leftover)
   for file in files { refuse_leftover(file, leftovers.is_leftover) }
-  images = load_with_base(base_file, files)
-  kept = factor.keep(images) catch e {
+  base = load_base(base_file)
+  inputs = load_inputs(files, base)
+  kept = factor.keep(base, inputs) catch e {
     fail match e {
-      DifferentTypes(odd) => different_types(files[odd.index - 1], base_file)
+      DifferentTypes(odd) => different_types(files[odd.index], base_file)
       EqualObjects(pair) =>
         bad_input(base_file, "the objects at {pair.first} and {pair.second} are equal")
       TooManyObjects(_) => too_many_objects()
@@ -272,7 +265,7 @@ fn keep_base(base_file: cli.File, files: Files, out: cli.File) {
   }
 
   save_all(out, names, kept.factored)
-  print(summary.table_of(names, images[1..], kept.factored) + summary.lines_of(kept.payoff))
+  print(summary.table_of(names, inputs, kept.factored) + summary.lines_of(kept.payoff))
 }
 
 // Each edition keeps its original's file name, so those have to be distinct, and fit to save.
@@ -380,7 +373,7 @@ fn verify(original_file: cli.File, edition_file: cli.File, base_file: cli.File) 
   claim if succeeds { are_verified(original_file, edition_file, base_file) }
 
   original = load_whole(original_file)
-  base = load(base_file, image.open_base)
+  base = load_base(base_file)
   edition = load(edition_file, (take bytes) => image.open_edition(bytes, base))
   compare.check_same(original, edition, base) catch difference {
     fail bad_input(edition_file, "it doesn't read as {original_file.text()} does: {difference}")
@@ -443,7 +436,7 @@ fn read_header(file: cli.File) -> List<u8> {
 
 fn show(file: cli.File, base_file: cli.File?) {
   if base_file is some(named) {
-    base = load(named, image.open_base)
+    base = load_base(named)
     print_listing(load(file, (take bytes) => image.open_edition(bytes, base)), base)
   } else {
     shown = load(file, (take bytes) => {

@@ -11,9 +11,8 @@ pub data Payoff {
   total_with_new_base: Int,  // All the files, had the inputs been factored afresh.
 }
 
-// `images` has the kept base and then the inputs, and `editions` has what those have become.
-pub fn measure(images: [Image], classes: Classes, editions: [Image]) -> Payoff {
-  base = images[0]
+// `editions` has what the inputs have become.
+pub fn measure(base: Image, inputs: [Image], classes: Classes, editions: [Image]) -> Payoff {
   var is_used = List.filled(base.cell_count(), false)
   for edition in editions { mark_used(edition, base, edit is_used) }
 
@@ -21,15 +20,18 @@ pub fn measure(images: [Image], classes: Classes, editions: [Image]) -> Payoff {
   // would hold one object of each class that's in use, and there's no need to make it.
   var is_counted = List.filled(classes.count, false), unused_bytes = 0
   var total = base.bytes.load_le32(layout.objects_at) + editions.size * empty_edition_size
-  for index, image in images {
-    for at in image.starts {
+  for at in base.starts {
+    if not is_used[layout.cell_of(at)] {
+      unused_bytes += base.object(at).size()
+    } else if not replace(edit is_counted[classes.of_base(at)], true) {
+      total += base.object(at).size()
+    }
+  }
+
+  for index, input in inputs {
+    for at in input.starts {
       class = classes.of(index, at) else continue
-      if index == 0 and not is_used[layout.cell_of(at)] {
-        unused_bytes += image.object(at).size()
-      } else if not is_counted[class] {
-        is_counted[class] = true
-        total += image.object(at).size()
-      }
+      if not replace(edit is_counted[class], true) { total += input.object(at).size() }
     }
   }
 

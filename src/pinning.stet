@@ -10,18 +10,18 @@ pub fn pinned_classes(originals: [Image], classes: Classes, is_named: [Bool]) ->
   var is_pinned = List.filled(classes.count, false)
   if not is_named.has(true) { return is_pinned }
 
-  pinned = parallel.filled_by(originals.size, edition => {
-    original = originals[edition]
+  pinned = parallel.filled_by(originals.size, input => {
+    original = originals[input]
     named = original.starts.filter(at => {
-      is_named[original.object(at).type_number()] and classes.of(edition, at) is not none
+      is_named[original.object(at).type_number()] and classes.of(input, at) is not none
     })
 
     shareable_from(original, named)
   })
 
-  for edition, offsets in pinned {
+  for input, offsets in pinned {
     for at in offsets {
-      class = classes.of(edition, at) else panic("what a reached object leads to is reached")
+      class = classes.of(input, at) else panic("what a reached object leads to is reached")
       is_pinned[class] = true
     }
   }

@@ -6,16 +6,16 @@ import ./payoff { Payoff }
 
 pub const base_name = "base.img"
 
-pub fn table_of(names: [Text], originals: [Image], factored: Factored) -> Text {
+pub fn table_of(names: [Text], inputs: [Image], factored: Factored) -> Text {
   var rows = List<List<Text>>()
   rows.push(["image", "objects before", "after", "bytes before", "after"])
   rows.push(row(base_name, none, size_of(factored.base)))
   for index, name in names {
-    rows.push(row(name, size_of(originals[index]), size_of(factored.editions[index])))
+    rows.push(row(name, size_of(inputs[index]), size_of(factored.editions[index])))
   }
 
   after = total(factored.editions).plus(size_of(factored.base))
-  rows.push(row("total", total(originals), after))
+  rows.push(row("total", total(inputs), after))
   unicode.format_table(rows, [:left, :right, :right, :right, :right])
 }
 

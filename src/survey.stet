@@ -1,6 +1,6 @@
-// The first look at an edition: which objects its root leads to, which of those lead to a cycle,
-// and a hash of each. It needs nothing from the other editions, so they're surveyed side by side.
-// A base is surveyed before them, since they may link into it.
+// The first look at an input: which objects its root leads to, which of those lead to a cycle, and
+// a hash of each. It needs nothing from the other inputs, so they're surveyed side by side. A kept
+// base is surveyed before them, since they may link into it.
 import parallel
 import xxh
 import ./image { Image }
@@ -11,18 +11,22 @@ import ./layout { Link, Object, null }
 pub type Nature = marked | acyclic | cyclic
 
 // Equal objects have the same nature and the same hash.
-pub data Reached { offset: u32, hash: u32, nature: Nature }
+pub data Reached { link: Link, hash: u32, nature: Nature }
 
-// The images are whole, or else the first is a base, and the rest are whole or editions of it.
-pub fn survey_all(images: [Image]) -> List<List<Reached>> {
-  if images.first()?.kind != :base {
-    return parallel.filled_by(images.size, n => survey(images[n], u64(n)))
-  }
+pub data Surveys {
+  base: List<Reached>,  // This is empty if no base is kept.
+  inputs: List<List<Reached>>,
+}
 
-  Walk { states, reached, .. } = walk_base(images[0])
-  var surveys = parallel.filled_by(images.size - 1, n => survey(images[n + 1], u64(n), states))
-  surveys.insert(0, reached)
-  surveys
+// Each input is a whole image, or an edition of the base.
+pub fn survey_all(inputs: [Image], base: read Image? = none) -> Surveys {
+  kept = base else return Surveys { base: [], inputs: survey_inputs(inputs, []) }
+  Walk { states, reached, .. } = walk_base(kept)
+  Surveys { base: reached, inputs: survey_inputs(inputs, states) }
+}
+
+fn survey_inputs(inputs: [Image], base_states: [u64]) -> List<List<Reached>> {
+  parallel.filled_by(inputs.size, n => survey(inputs[n], u64(n), base_states))
 }
 
 // A base has no root and no marked object, so every one of its objects is a place to start.
@@ -37,19 +41,19 @@ fn walk_base(base: Image) -> Walk {
 }
 
 // Lists the objects that the root leads to. An unmarked one comes after all the marked and acyclic
-// objects that it links to. Give each edition its own `seed`, to scatter their marked objects.
+// objects that it links to. Give each input its own `seed`, to scatter their marked objects.
 // The walk stops at a link into the base, and takes that object's state from `base_states`.
-pub fn survey(edition: Image, seed: u64, base_states: [u64] = []) -> List<Reached> {
-  require edition.kind != :base
+pub fn survey(input: Image, seed: u64, base_states: [u64] = []) -> List<Reached> {
+  require input.kind != :base
 
-  var walk = Walk(edition, seed, base_states)
-  walk.enter(edition, edition.root())
-  walk.finish_path(edition)
+  var walk = Walk(input, seed, base_states)
+  walk.enter(input, input.root())
+  walk.finish_path(input)
   while walk.marked_to_explore.pop() is some(at) {
-    object = edition.object(at)
+    object = input.object(at)
     for position in 0..object.link_count() {
-      walk.enter(edition, object.link(position))
-      walk.finish_path(edition)
+      walk.enter(input, object.link(position))
+      walk.finish_path(input)
     }
   }
 
@@ -71,7 +75,7 @@ type Walk {
   reached: List<Reached> = [],
 }
 
-type Step { offset: u32, next_position: u32 = 0 }
+type Step { link: Link, next_position: u32 = 0 }
 
 fn Walk.new(image: Image, seed: u64, base_states: [u64]) -> Walk {
   states = List.filled(image.cell_count(), unseen)
@@ -86,53 +90,53 @@ inline fn Walk.state_of(self, link: Link) -> u64 {
 }
 
 // Begins on the link's object, unless it has been seen.
-inline fn Walk.enter(edit self, edition: Image, link: Link) {
+inline fn Walk.enter(edit self, image: Image, link: Link) {
   if link == null or @state_of(link) != unseen { return }
   offset = u32(layout.offset_of(link))
-  if edition.object(offset).is_marked() {
-    @record(offset, mix(0, (@seed << 32) | offset), :marked)
+  if image.object(offset).is_marked() {
+    @record(link, mix(0, (@seed << 32) | offset), :marked)
     @marked_to_explore.push(offset)
   } else {
-    @states[layout.cell_of(offset)] = on_path_or_cyclic
-    @path.push(Step { offset })
+    @states[layout.cell_of(link)] = on_path_or_cyclic
+    @path.push(Step { link })
   }
 }
 
-fn Walk.finish_path(edit self, edition: Image) {
-  while @path.pop() is some(step) { @resume(edition, step) }
+fn Walk.finish_path(edit self, image: Image) {
+  while @path.pop() is some(step) { @resume(image, step) }
 }
 
 // Enters the object's next unseen target, or finishes the object if there's none.
-inline fn Walk.resume(edit self, edition: Image, step: Step) {
-  object = edition.object(step.offset)
+inline fn Walk.resume(edit self, image: Image, step: Step) {
+  object = image.object(layout.offset_of(step.link))
   for position in Int(step.next_position)..object.link_count() {
     link = object.link(position)
     if link != null and @state_of(link) == unseen {
       @path.push(Step { ..step, next_position: u32(position + 1) })
-      @enter(edition, link)
+      @enter(image, link)
       return
     }
   }
 
-  @finish(step.offset, object)
+  @finish(step.link, object)
 }
 
 // All cyclic targets hash alike, since which of them are equal isn't known yet.
-inline fn Walk.finish(edit self, offset: u32, object: Object) {
+inline fn Walk.finish(edit self, link: Link, object: Object) {
   var hash = xxh.xxh64(object.data(), object.tag()), nature = Nature.acyclic
   for position in 0..object.link_count() {
-    link = object.link(position)
-    state = if link == null { 0 } else { @state_of(link) }
+    target = object.link(position)
+    state = if target == null { 0 } else { @state_of(target) }
     if state == on_path_or_cyclic { nature = :cyclic }
     hash = mix(hash, state)
   }
 
-  @record(offset, hash, nature)
+  @record(link, hash, nature)
 }
 
-inline fn Walk.record(edit self, offset: u32, hash: u64, nature: Nature) {
-  if nature != :cyclic { @states[layout.cell_of(offset)] = hash | 1 }
-  @reached.push(Reached { offset, hash: u32(hash >> 32), nature })
+inline fn Walk.record(edit self, link: Link, hash: u64, nature: Nature) {
+  if nature != :cyclic { @states[layout.cell_of(link)] = hash | 1 }
+  @reached.push(Reached { link, hash: u32(hash >> 32), nature })
 }
 
 fn mix(hash: u64, word: u64) -> u64 {

@@ -4,7 +4,7 @@ import ./samples { sample }
 fn natures(objects: Str) -> Text {
   edition = sample(objects)
   survey(edition, 0)
-    .map(entry => "{edition.object(entry.offset).data().utf8_lossy()} {entry.nature}")
+    .map(entry => "{edition.object(entry.link).data().utf8_lossy()} {entry.nature}")
     .join(", ")
 }
 
