@@ -2,7 +2,7 @@ import ./factor { Factored }
 import ./model
 import ./samples { sample, sample_base }
 
-fn class_count(editions: [Str]) -> Int { classify(editions.map(objects => sample(objects))).count }
+fn class_count(inputs: [Str]) -> Int { classify(inputs.map(objects => sample(objects))).count }
 
 test "equality looks at contents and at links, in order" {
   expect class_count([`a = n b c; b = n "x"; c = n "x"`, `a = n b b; b = n "x"`]) == 2
@@ -21,13 +21,13 @@ test "marked objects are never equal, and nor is what leads to different ones" {
 }
 
 test "there have to be fewer objects than the limit, in all the inputs and the base together" {
-  editions = [sample(`a = n b; b = n`), sample(`a = n`)]
-  expect classify(editions, object_limit: 4).count == 2
-  expect classify(editions, object_limit: 3) fails TooManyObjects {}
+  inputs = [sample(`a = n b; b = n`), sample(`a = n`)]
+  expect classify(inputs, object_limit: 4).count == 2
+  expect classify(inputs, object_limit: 3) fails TooManyObjects {}
 
   base = sample_base(`a = n "x"`)
-  expect classify(editions, base, object_limit: 5).count == 3
-  expect classify(editions, base, object_limit: 4) fails TooManyObjects {}
+  expect classify(inputs, base, object_limit: 5).count == 3
+  expect classify(inputs, base, object_limit: 4) fails TooManyObjects {}
 }
 
 test "agrees with the model on which objects are equal" (seed: u64) {
@@ -35,8 +35,8 @@ test "agrees with the model on which objects are equal" (seed: u64) {
   images = family.images()
   classes = classify(images)
   class_of = List.filled_by(family.nodes.size, node => {
-    edition = family.nodes[node].edition
-    classes.of(edition, images[edition].starts[family.position_of(node)])
+    input = family.nodes[node].edition
+    classes.of(input, images[input].starts[family.position_of(node)])
   })
 
   (reachable, equal) = (family.reachable(), family.equal_pairs())

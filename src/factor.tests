@@ -6,8 +6,8 @@ import ./samples { sample, sample_base }
 import ./source
 
 // The data of each object in the base, and then in each edition.
-fn placement(editions: [Str], threshold: Threshold = 2) -> List<Text> {
-  data_in(factor(editions.map(objects => sample(objects)), threshold))
+fn placement(inputs: [Str], threshold: Threshold = 2) -> List<Text> {
+  data_in(factor(inputs.map(objects => sample(objects)), threshold))
 }
 
 fn kept_placement(base: Str, inputs: [Str]) -> List<Text> {
@@ -38,10 +38,10 @@ test "marked objects stay in their editions, and may point into the base" {
 }
 
 test "the threshold counts editions, and not uses" {
-  editions = [`a = n b c "A"; b = n "x"; c = n "x"`, `a = n b "B"; b = n "x"`, `a = n "C"`]
-  expect placement(editions, 2) == ["x", "A", "B", "C"]
-  expect placement(editions, each(3, 4)) == ["", "A x", "B x", "C"]
-  expect placement(editions[..1]) == ["", "A x"]
+  inputs = [`a = n b c "A"; b = n "x"; c = n "x"`, `a = n b "B"; b = n "x"`, `a = n "C"`]
+  expect placement(inputs, 2) == ["x", "A", "B", "C"]
+  expect placement(inputs, each(3, 4)) == ["", "A x", "B x", "C"]
+  expect placement(inputs[..1]) == ["", "A x"]
 }
 
 test "unreachable objects are dropped, and don't count as uses" {
@@ -55,9 +55,9 @@ test "images with nothing in them" {
 }
 
 test "a threshold in the hundreds is met by exactly that many editions" {
-  editions = List.filled(300, sample(`a = n "x"`))
-  expect factor(editions, 300).base.starts.size == 1
-  expect factor(editions, each(301, (1 << 32) + 2)).base.starts.is_empty()
+  inputs = List.filled(300, sample(`a = n "x"`))
+  expect factor(inputs, 300).base.starts.size == 1
+  expect factor(inputs, each(301, (1 << 32) + 2)).base.starts.is_empty()
 }
 
 test "objects that differ in one bit of their type's number aren't merged" {
@@ -88,9 +88,9 @@ test "an image that's one bit away from another is factored with it, unless its 
 }
 
 test "a base that's too large is refused, even though each original fits" {
-  editions = [`a = n "x"`, `a = n "x"`, `a = n "y"`, `a = n "y"`].map(objects => sample(objects))
-  expect factor(editions, 2, max_base_size: 76).base.bytes.size == 76
-  expect factor(editions, 2, max_base_size: 75) fails TooLarge {}
+  inputs = [`a = n "x"`, `a = n "x"`, `a = n "y"`, `a = n "y"`].map(objects => sample(objects))
+  expect factor(inputs, 2, max_base_size: 76).base.bytes.size == 76
+  expect factor(inputs, 2, max_base_size: 75) fails TooLarge {}
 }
 
 // Flips some bits in a record of five bytes or more. Half of the changes are multiples of the
@@ -372,8 +372,8 @@ test "an edition's unreachable objects and second copies count as they would in 
 }
 
 // Objects may have the type `n` or `s`, and --share names `s`.
-fn shared_placement(editions: [Str], threshold: Threshold = 2) -> List<Text> {
-  originals = editions.map(objects => sample(objects, "type n *...; type s *..."))
+fn shared_placement(inputs: [Str], threshold: Threshold = 2) -> List<Text> {
+  originals = inputs.map(objects => sample(objects, "type n *...; type s *..."))
   data_in(factor(originals, threshold, ["s"]))
 }
 
@@ -384,18 +384,18 @@ test "a named type goes in the base with all that it leads to, whatever the thre
 }
 
 test "a named type's equal objects are stored once, and the rest is placed as usual" {
-  editions = [
+  inputs = [
     `a = n b c d "A"; b = s "x"; c = s "x"; d = n "both"`,
     `a = n b c d "B"; b = s "x"; c = s "y"; d = n "both"`,
   ]
 
-  expect shared_placement(editions, 2) == ["x y both", "A", "B"]
-  expect shared_placement(editions, 3) == ["x y", "A both", "B both"]
+  expect shared_placement(inputs, 2) == ["x y both", "A", "B"]
+  expect shared_placement(inputs, 3) == ["x y", "A both", "B both"]
 }
 
 test "what a named type leads to in one edition is shared by another that has its equal" {
-  editions = [`a = n b "A"; b = n "x"`, `a = s b "B"; b = n "x"`]
-  expect shared_placement(editions, 3) == ["x B", "A", ""]
+  inputs = [`a = n b "A"; b = n "x"`, `a = s b "B"; b = n "x"`]
+  expect shared_placement(inputs, 3) == ["x B", "A", ""]
 }
 
 test "an unreachable object of a named type is dropped, and takes nothing to the base" {
@@ -423,9 +423,9 @@ test "a named type has to be declared, and needn't have objects" {
 }
 
 test "a base that's too large is refused, when it's a named type that makes it so" {
-  editions = [sample(`a = n "x"`), sample(`a = n "y"`)]
-  expect factor(editions, 2, ["n"], max_base_size: 76).base.bytes.size == 76
-  expect factor(editions, 2, ["n"], max_base_size: 75) fails TooLarge {}
+  inputs = [sample(`a = n "x"`), sample(`a = n "y"`)]
+  expect factor(inputs, 2, ["n"], max_base_size: 76).base.bytes.size == 76
+  expect factor(inputs, 2, ["n"], max_base_size: 75) fails TooLarge {}
 }
 
 test "with named types, each edition reads as the model does, and holds just the rest" (seed: u64) {

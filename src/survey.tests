@@ -2,9 +2,9 @@ import ./samples { sample }
 
 // Each reached object's data and nature, in order.
 fn natures(objects: Str) -> Text {
-  edition = sample(objects)
-  survey(edition, 0)
-    .map(entry => "{edition.object(entry.link).data().utf8_lossy()} {entry.nature}")
+  input = sample(objects)
+  survey(input, 0)
+    .map(entry => "{input.object(entry.link).data().utf8_lossy()} {entry.nature}")
     .join(", ")
 }
 
@@ -38,11 +38,9 @@ test "a long chain needs no deep stack, and its hashes don't repeat" {
 test "what leads to a marked object hashes differently in each edition" {
   names = List.filled_by(50, n => "item{n}").join(" ")
   objects = List.filled_by(50, n => "item{n} = n setting{n}; writable setting{n} = n").join("; ")
-  edition = sample("a = n {names}; {objects}")
+  input = sample("a = n {names}; {objects}")
   var hashes = Set<u32>()
-  for seed in u64(0)..50 {
-    hashes.extend(survey(edition, seed).map(entry => entry.hash))
-  }
+  for seed in u64(0)..50 { hashes.extend(survey(input, seed).map(entry => entry.hash)) }
 
-  expect hashes.size == 50 * edition.starts.size
+  expect hashes.size == 50 * input.starts.size
 }
