@@ -48,7 +48,7 @@ test "agrees with the model on which objects are equal" (seed: u64) {
 
 test "an edition with its base has the classes that its original has" (seed: u64) {
   originals = model.random_family(seed).images()
-  Factored { base, editions } = factor.factor(originals, each(2, 3))
+  Factored { base, editions, .. } = factor.factor(originals, each(2, 3))
   expect classify(editions, base).count == classify(originals).count
 
   classes = classify(originals + editions, base)

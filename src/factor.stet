@@ -23,8 +23,11 @@ pub data UnknownTypes { names: List<Text> }
 // A base has equal objects at these two offsets.
 pub data EqualObjects { first: Size, second: Size }
 
-pub data Factored { base: Image, editions: List<Image> }
-pub data Kept { factored: Factored, payoff: Payoff }
+pub data Factored {
+  base: Image,
+  editions: List<Image>,
+  payoff: Payoff? = none,  // Only a kept base has one.
+}
 
 pub spec fn keeps_the_rules(originals: [Image], factored: Factored) -> Bool {
   rules.is_base(factored.base)
@@ -40,9 +43,13 @@ pub spec fn declares_all(types: [ObjectType], names: [Text]) -> Bool {
   }
 }
 
-// What `keep` takes: a whole image, or an edition of the base.
-pub spec fn is_input_for(input: Image, base: Image) -> Bool {
-  if input.kind == :edition { rules.is_edition_of(input, base) } else { rules.is_whole(input) }
+// A whole image, or an edition of the kept base, if there's one.
+pub spec fn is_input_for(input: Image, base: read Image?) -> Bool {
+  if input.kind == :edition and base is some(kept) {
+    rules.is_edition_of(input, kept)
+  } else {
+    rules.is_whole(input)
+  }
 }
 
 // The base is the very one that was given, and each input has its counterpart.
@@ -109,12 +116,12 @@ fn named_types(types: [ObjectType], names: [Text]) -> List<Bool> fails UnknownTy
 
 // An input that's a whole image becomes an edition of the base, and is checked as in `factor`. One
 // that's already an edition of it stays as it is.
-pub fn keep(base: Image, inputs: [Image]) -> Kept
+pub fn keep(base: Image, inputs: [Image]) -> Factored
     fails DifferentTypes | EqualObjects | TooManyObjects {
   require base.kind == :base
   proved require rules.is_base(base)
   proved require every input in inputs { is_input_for(input, base) }
-  claim if succeeds { keeps_the_base(base, inputs, result.factored) }
+  claim if succeeds { keeps_the_base(base, inputs, result) }
 
   if inputs.find_where(one => one.kind == :whole and one.types != base.types) is some(index) {
     fail DifferentTypes { index }
@@ -134,7 +141,7 @@ pub fn keep(base: Image, inputs: [Image]) -> Kept
   })
 
   figures = payoff.measure(base, inputs, packer.classes, editions)
-  Kept { factored: Factored { base, editions }, payoff: figures }
+  Factored { base, editions, payoff: figures }
 }
 
 fn read_all_back(originals: [Image], packed: [List<u8>], take base: Image) -> Factored {

@@ -11,7 +11,7 @@ fn placement(inputs: [Str], threshold: Threshold = 2) -> List<Text> {
 }
 
 fn kept_placement(base: Str, inputs: [Str]) -> List<Text> {
-  data_in(keep(sample_base(base), inputs.map(objects => sample(objects))).factored)
+  data_in(keep(sample_base(base), inputs.map(objects => sample(objects))))
 }
 
 fn data_in(factored: Factored) -> List<Text> {
@@ -235,7 +235,7 @@ test "a fixed set of random families has each kind of case, and is factored as m
 fn cases_in(family: Family) -> Set<Text> {
   var cases = Set<Text>()
   images = family.images()
-  Factored { base, editions } = factor(images, 2)
+  Factored { base, editions, .. } = factor(images, 2)
   for index, edition in editions {
     if edition.root() == null { cases.add("a null root") }
     found = read_against(family, index, edition, base)
@@ -288,7 +288,7 @@ test "a base with equal objects can't be kept, even if nothing uses them" {
 test "a whole image has to have a kept base's types, in the same order" {
   (first, swapped) =
     (source.build("type a\ntype b\nroot -"), source.build("type b\ntype a\nroot -"))
-  Factored { base, editions } = factor([first], 2)
+  Factored { base, editions, .. } = factor([first], 2)
   expect keep(base, [editions[0], first, swapped]) fails DifferentTypes { index: 2 }
   expect keep(base, [swapped, swapped]) fails DifferentTypes { index: 0 }
 }
@@ -299,7 +299,7 @@ test "editions for a kept base read as the model does, and hold just what it lac
   originals = family.images()
   (shipped_count, threshold) = (1 + Int(seed % u64(originals.size)), each(2, 3))
   base = factor(originals[..shipped_count], threshold).base
-  kept = keep(base, originals).factored
+  kept = keep(base, originals)
   expect kept.base.bytes == base.bytes and kept.editions.size == originals.size
   expect_placement(family, family.equal_pairs(), kept, (_, users) => {
     users.count(user => user < shipped_count) >= threshold
@@ -310,17 +310,17 @@ test "an edition for a kept base is the one that shipped, whatever the other inp
   var rng = random.new(seed)
   originals = model.random_family(seed).images()
   shipped = factor(originals[..1 + rng.below(originals.size)], each(2, 3))
-  alone = originals.map(original => keep(shipped.base, [original]).factored.editions[0])
+  alone = originals.map(original => keep(shipped.base, [original]).editions[0])
   expect alone[..shipped.editions.size] == shipped.editions
 
   // Any of them, in any order, each as a whole image or as an edition.
   chosen = List.filled_by(1 + rng.below(8), _ => rng.below(originals.size))
   inputs = chosen.map(n => if rng.below(2) == 0 { originals[n] } else { alone[n] })
-  expect keep(shipped.base, inputs).factored.editions == chosen.map(n => alone[n])
+  expect keep(shipped.base, inputs).editions == chosen.map(n => alone[n])
 }
 
 fn total_after(originals: [Image]) -> Int {
-  Factored { base, editions } = factor(originals, 2)
+  Factored { base, editions, .. } = factor(originals, 2)
   base.bytes.size + editions.sum(edition => edition.bytes.size)
 }
 
@@ -333,19 +333,19 @@ test "a kept base's figures are those of the model, and of really factoring agai
   chosen = List.filled_by(1 + rng.below(4), _ => rng.below(originals.size))
   inputs = chosen.map(n => {
     if rng.below(2) == 0 { return originals[n] }
-    keep(base, [originals[n]]).factored.editions[0]
+    keep(base, [originals[n]]).editions[0]
   })
 
   kept = keep(base, inputs)
-  expect kept.payoff.total_with_new_base == total_after(chosen.map(n => originals[n]))
+  expect kept.payoff?.total_with_new_base == total_after(chosen.map(n => originals[n]))
 
   var used = Set<Link>()
-  for index, edition in kept.factored.editions {
+  for index, edition in kept.editions {
     used.extend(read_against(family, chosen[index], edition, base).values())
   }
 
   unused = base.starts.filter(at => not used.has(layout.base_link(at)))
-  expect kept.payoff.unused_bytes == unused.sum(at => base.object(at).size())
+  expect kept.payoff?.unused_bytes == unused.sum(at => base.object(at).size())
 }
 
 // `factor` never makes an edition like this one.
@@ -365,9 +365,9 @@ test "an edition's unreachable objects and second copies count as they would in 
   edition = image.open_edition(out.finish(32, base.checksum()), base)
 
   kept = keep(base, [edition])
-  expect kept.factored.editions == [edition]
-  expect kept.payoff.unused_bytes == 16 + 12
-  expect kept.payoff.total_with_new_base
+  expect kept.editions == [edition]
+  expect kept.payoff?.unused_bytes == 16 + 12
+  expect kept.payoff?.total_with_new_base
     == total_after([sample(`a = n b c c; b = n "linked"; c = n "copied"`)])
 }
 
@@ -475,6 +475,6 @@ test "a base with named types can be kept, and gives the editions that shipped" 
   count = 1 + rng.below(originals.size)
   shipped = factor(originals[..count], each(2, 3), family.random_names(edit rng))
   kept = keep(shipped.base, originals)
-  expect kept.factored.base == shipped.base and kept.factored.editions[..count] == shipped.editions
+  expect kept.base == shipped.base and kept.editions[..count] == shipped.editions
   expect kept.payoff == Payoff { unused_bytes: 0, total_with_new_base: total_after(originals) }
 }

@@ -140,51 +140,82 @@ fn load_whole(file: cli.File) -> Image {
   load(file, image.open_whole)
 }
 
-fn load_originals(files: [cli.File]) -> List<Image> {
+fn load_base(file: cli.File) -> Image {
+  claim if succeeds { rules.is_base(result) }
+  claim if succeeds { came_from(result, file) }
+
+  load(file, image.open_base)
+}
+
+fn load_input(file: cli.File, base: read Image?) -> Image {
+  claim if succeeds { factor.is_input_for(result, base) }
+  claim if succeeds { came_from(result, file) }
+
+  load(file, (take bytes) => {
+    if base is some(kept) and image.declared_kind(bytes) == :edition {
+      image.open_edition(bytes, kept)
+    } else {
+      image.open_whole(bytes)
+    }
+  })
+}
+
+// Each is a whole image, or an edition of the kept base, if there's one.
+fn load_inputs(files: [cli.File], base: read Image?) -> List<Image> {
   claim if succeeds {
-    every original in result { rules.is_whole(original) }
+    every input in result { factor.is_input_for(input, base) }
   }
 
   claim if succeeds {
     result.size == files.size and every n in 0..files.size { came_from(result[n], files[n]) }
   }
 
-  cores.map(files, file => load_whole(file))
+  cores.map(files, file => load_input(file, base))
 }
 
 fn factor_files(files: Files, options: Factor) {
   // Nothing is saved but a result that has passed its checks, against the files that were named.
   claim before save_all(_, _, saved) {
-    any load_originals(from) returned originals {
-      identical(from, files) and factor.keeps_the_rules(originals, saved)
+    any load_inputs(from, base) returned inputs {
+      identical(from, files) and match options.keep {
+        some(base_file) => base is some(kept)
+          and came_from(kept, base_file)
+          and factor.keeps_the_base(kept, inputs, saved)
+        none => factor.keeps_the_rules(inputs, saved)
+      }
     }
   }
 
   claim before save_all(_, _, saved) {
-    last factor.factor returned checked and identical(saved, checked)
+    if options.keep is none {
+      last factor.factor returned checked and identical(saved, checked)
+    }
   }
 
   // Nothing is saved unless every input declares every type that --share names.
   claim before save_all(_, _, _) {
-    any load_originals(from) returned originals {
+    any load_inputs(from, _) returned inputs {
       identical(from, files)
-        and every original in originals { factor.declares_all(original.types, options.share) }
+        and every input in inputs { factor.declares_all(input.types, options.share) }
     }
-  }
-
-  // It goes to the folder that was named, with a name for every edition.
-  claim before save_all(folder, saved_names, _) {
-    identical(folder, options.out) and saved_names.size == files.size
   }
 
   claim if succeeds { save_all returned _ }
 
   names = edition_names(files)
+  if options.keep is some(base_file) { refuse_leftover(base_file, leftovers.is_leftover) }
   for file in files { refuse_leftover(file, leftovers.is_leftover) }
-  originals = load_originals(files)
-  factored = factor.factor(originals, options.threshold else 2, options.share) catch e {
+  base: Image? = if options.keep is some(base_file) { load_base(base_file) } else { none }
+  inputs = load_inputs(files, base)
+  factored = match base {
+    some(kept) => factor.keep(kept, inputs)
+    none => factor.factor(inputs, options.threshold else 2, options.share)
+  } catch e {
+    first_file = options.keep else files[0]  // The others have to have its types.
     fail match e {
-      DifferentTypes(odd) => different_types(files[odd.index], files[0])
+      DifferentTypes(odd) => different_types(files[odd.index], first_file)
+      EqualObjects(pair) =>
+        bad_input(first_file, "the objects at {pair.first} and {pair.second} are equal")
       TooManyObjects(_) => too_many_objects()
       UnknownTypes(unknown) => unknown_types(unknown.names)
       TooLarge(reason) => bad_input(options.out, "{reason}")
@@ -198,74 +229,7 @@ fn factor_files(files: Files, options: Factor) {
     io.print_error("editions: {message}")
   }
 
-  print(summary.table_of(names, originals, factored))
-}
-
-// A whole image, or an edition of this base.
-fn load_input(file: cli.File, base: Image) -> Image {
-  claim if succeeds { factor.is_input_for(result, base) }
-  claim if succeeds { came_from(result, file) }
-
-  load(file, (take bytes) => {
-    if image.declared_kind(bytes) == :edition {
-      image.open_edition(bytes, base)
-    } else {
-      image.open_whole(bytes)
-    }
-  })
-}
-
-fn load_inputs(files: [cli.File], base: Image) -> List<Image> {
-  claim if succeeds {
-    every input in result { factor.is_input_for(input, base) }
-  }
-
-  claim if succeeds {
-    result.size == files.size and every n in 0..files.size { came_from(result[n], files[n]) }
-  }
-
-  cores.map(files, file => load_input(file, base))
-}
-
-fn load_base(file: cli.File) -> Image {
-  claim if succeeds { rules.is_base(result) }
-  claim if succeeds { came_from(result, file) }
-
-  load(file, image.open_base)
-}
-
-fn keep_base(base_file: cli.File, files: Files, out: cli.File) {
-  // Nothing is saved but the base that was named, and a checked edition for each of the files.
-  claim before save_all(_, _, saved) {
-    any load_inputs(from, base) returned inputs {
-      identical(from, files)
-        and came_from(base, base_file)
-        and factor.keeps_the_base(base, inputs, saved)
-    }
-  }
-
-  claim before save_all(folder, saved_names, _) {
-    identical(folder, out) and saved_names.size == files.size
-  }
-
-  claim if succeeds { save_all returned _ }
-
-  names = edition_names(files)
-  refuse_leftover(base_file, leftovers.is_leftover)
-  for file in files { refuse_leftover(file, leftovers.is_leftover) }
-  base = load_base(base_file)
-  inputs = load_inputs(files, base)
-  kept = factor.keep(base, inputs) catch e {
-    fail match e {
-      DifferentTypes(odd) => different_types(files[odd.index], base_file)
-      EqualObjects(pair) =>
-        bad_input(base_file, "the objects at {pair.first} and {pair.second} are equal")
-      TooManyObjects(_) => too_many_objects()
-    }
-  }
-
-  save_all(out, names, kept.factored)
-  print(summary.table_of(names, inputs, kept.factored) + summary.lines_of(kept.payoff))
+  print(add => add(summary.report(names, inputs, factored)))
 }
 
 // Each edition keeps its original's file name, so those have to be distinct, and fit to save.
@@ -353,8 +317,8 @@ fn add_image(edit tree: file_trees.TreeWriter, name: Str, added: Image) {
   tree.add_file(name, fill: add => add(added.bytes))
 }
 
-fn print(text: Str) {
-  io.with_stdout(add => add(text)) catch e { fail file_failure(:unwritable, e) }
+fn print(write: fn(fn([u8]) fails io.Error) fails io.Error) {
+  io.with_stdout(write) catch e { fail file_failure(:unwritable, e) }
 }
 
 // The three files were read and are good, and the edition with its base reads as the original does.
@@ -437,7 +401,8 @@ fn read_header(file: cli.File) -> List<u8> {
 fn show(file: cli.File, base_file: cli.File?) {
   if base_file is some(named) {
     base = load_base(named)
-    print_listing(load(file, (take bytes) => image.open_edition(bytes, base)), base)
+    edition = load(file, (take bytes) => image.open_edition(bytes, base))
+    print(add => listing.write(edition, base, add))
   } else {
     shown = load(file, (take bytes) => {
       if image.declared_kind(bytes) == :base {
@@ -447,13 +412,7 @@ fn show(file: cli.File, base_file: cli.File?) {
       }
     })
 
-    print_listing(shown, shown)
-  }
-}
-
-fn print_listing(shown: Image, base: Image) {
-  io.with_stdout(add => listing.write(shown, base, add)) catch e {
-    fail file_failure(:unwritable, e)
+    print(add => listing.write(shown, shown, add))
   }
 }
 
@@ -496,15 +455,15 @@ fn run(command: Command) fails Failure {
     }
   }
 
-  claim before save_all(folder, _, _) {
-    command is :factor(_, options) and identical(folder, options.out)
+  // It goes to the folder that was named, with a name for every edition.
+  claim before save_all(folder, names, _) {
+    command is :factor(files, options)
+      and identical(folder, options.out)
+      and names.size == files.size
   }
 
   match command {
-    :factor(files, options) => match options.keep {
-      some(base) => keep_base(base, files, options.out)
-      none => factor_files(files, options)
-    }
+    :factor(files, options) => factor_files(files, options)
     :verify(original, edition, options) => verify(original, edition, options.base)
     :build(file, options) => build(file, options.out)
     :show(file, options) => show(file, options.base)

@@ -6,7 +6,12 @@ import ./payoff { Payoff }
 
 pub const base_name = "base.img"
 
-pub fn table_of(names: [Text], inputs: [Image], factored: Factored) -> Text {
+// A table of sizes, and then a kept base's figures.
+pub fn report(names: [Text], inputs: [Image], factored: Factored) -> Text {
+  table_of(names, inputs, factored) + (factored.payoff.map(lines_of) else "")
+}
+
+fn table_of(names: [Text], inputs: [Image], factored: Factored) -> Text {
   var rows = List<List<Text>>()
   rows.push(["image", "objects before", "after", "bytes before", "after"])
   rows.push(row(base_name, none, size_of(factored.base)))
@@ -19,7 +24,7 @@ pub fn table_of(names: [Text], inputs: [Image], factored: Factored) -> Text {
   unicode.format_table(rows, [:left, :right, :right, :right, :right])
 }
 
-pub fn lines_of(figures: Payoff) -> Text {
+fn lines_of(figures: Payoff) -> Text {
   "unused bytes in the base: {figures.unused_bytes.with_commas()}\n"
     + "total bytes with a new base: {figures.total_with_new_base.with_commas()}\n"
 }
