@@ -9,6 +9,9 @@ import unix { FileInfo, Process }
 import ./classes { TooManyObjects }
 import ./compare
 import ./factor { DifferentTypes, EqualObjects, Factored, Threshold, UnknownTypes }
+import ./failure {
+  Failure, bad_input, bad_inputs, bad_usage, not_saved, unreadable, unwritable, wrong_file,
+}
 import ./image { Damage, Image }
 import ./layout
 import ./leftovers
@@ -63,46 +66,17 @@ Show is cli.Cli { base as "-b --base BASE" }
 Verify is cli.Cli { base as "-b --base BASE" }
 Build is cli.Cli { out as "-o --out IMAGE" }
 
-table Trouble | exit_code: u8 {
-  bad_input   | 1
-  bad_usage   | 2
-  unreadable  | 2
-  unwritable  | 3
-}
-
-data Failure { trouble: Trouble, message: Text }
-
-fn bad_input(file: cli.File, reason: Str) -> Failure {
-  Failure { trouble: :bad_input, message: "{file.text()}: {reason}" }
-}
-
-fn different_types(file: cli.File, wanted: cli.File) -> Failure {
-  bad_input(file, "its types aren't those of {wanted.text()}")
-}
-
-fn unknown_types(names: [Text]) -> Failure {
-  Failure { trouble: :bad_usage, message: "--share: there's no type named {names.join(" or ")}" }
-}
-
-fn too_many_objects() -> Failure {
-  Failure { trouble: :bad_input, message: "there are over 4 billion objects" }
-}
-
-fn file_failure(trouble: Trouble, error: io.Error) -> Failure {
-  Failure { trouble, message: "{error.unquoted()}" }
-}
-
 fn read_source(file: cli.File) -> List<u8> {
-  io.reader(file.path()).read_all() catch e { fail file_failure(:unreadable, e) }
+  io.reader(file.path()).read_all() catch e { fail unreadable(e) }
 }
 
 // Reads no more than an image can hold, and none of a file that's known to be larger.
 fn read_image(file: cli.File) -> List<u8> {
   too_large = bad_input(file, "{TooLarge {}}")
-  reader = io.reader(file.path()) catch e { fail file_failure(:unreadable, e) }
+  reader = io.reader(file.path()) catch e { fail unreadable(e) }
   if reader.size() is some(size) and size > layout.max_image_size { fail too_large }
   reader.read_all(layout.max_image_size) catch e {
-    fail if e.reason is :too_large { too_large } else { file_failure(:unreadable, e) }
+    fail if e.reason is :too_large { too_large } else { unreadable(e) }
   }
 }
 
@@ -110,12 +84,12 @@ fn read_image(file: cli.File) -> List<u8> {
 fn refuse_leftover(file: cli.File, is_leftover: fn(Str) -> Bool) {
   real_path = io.real_path(file.path()) catch e {
     if e.reason is :missing { return }  // It's a pipe, or else reading it will fail.
-    fail file_failure(:unreadable, e)
+    fail unreadable(e)
   }
 
   if is_leftover(real_path) {
     reason = "this is among the leftovers of an unfinished save, so copy it out first"
-    fail Failure { trouble: :bad_usage, message: "{file.text()}: {reason}" }
+    fail wrong_file(file, reason)
   }
 }
 
@@ -213,11 +187,13 @@ fn factor_files(files: Files, options: Factor) {
   } catch e {
     first_file = options.keep else files[0]  // The others have to have its types.
     fail match e {
-      DifferentTypes(odd) => different_types(files[odd.index], first_file)
+      DifferentTypes(odd) =>
+        bad_input(files[odd.index], "its types aren't those of {first_file.text()}")
       EqualObjects(pair) =>
         bad_input(first_file, "the objects at {pair.first} and {pair.second} are equal")
-      TooManyObjects(_) => too_many_objects()
-      UnknownTypes(unknown) => unknown_types(unknown.names)
+      TooManyObjects(_) => bad_inputs("there are over 4 billion objects")
+      UnknownTypes(unknown) =>
+        bad_usage("--share: there's no type named {unknown.names.join(" or ")}")
       TooLarge(reason) => bad_input(options.out, "{reason}")
     }
   }
@@ -240,11 +216,11 @@ fn edition_names(files: [cli.File]) -> List<Text> {
   for file in files {
     name = file.text().split('/').last() else panic("a split has at least one part")
     if name.has_controls() or file_trees.is_unfinished(name) {
-      fail Failure { trouble: :bad_usage, message: "an edition can't be named {name}" }
+      fail bad_usage("an edition can't be named {name}")
     }
 
     if name == base_name or not names.add(name) {
-      fail Failure { trouble: :bad_usage, message: "two outputs would both be named {name}" }
+      fail bad_usage("two outputs would both be named {name}")
     }
   }
 
@@ -269,10 +245,10 @@ fn save_all(folder: cli.File, names: [Text], factored: Factored) {
       }
   }
 
-  changes_hands = would_change_hands(folder.path()) catch e { fail file_failure(:unwritable, e) }
+  changes_hands = would_change_hands(folder.path()) catch e { fail unwritable(e) }
   if changes_hands {
     reason = "the saved folder wouldn't have this one's owner and group, so name a new folder"
-    fail Failure { trouble: :unwritable, message: "{folder.text()}: {reason}" }
+    fail not_saved(folder, reason)
   }
 
   options = system.TreeOptions {
@@ -286,7 +262,7 @@ fn save_all(folder: cli.File, names: [Text], factored: Factored) {
     add_image(edit tree, base_name, factored.base)
     for index, name in names { add_image(edit tree, name, factored.editions[index]) }
   }) catch e {
-    fail Failure { trouble: :unwritable, message: "{folder.text()}: {e}" }
+    fail not_saved(folder, "{e}")
   }
 }
 
@@ -318,7 +294,7 @@ fn add_image(edit tree: file_trees.TreeWriter, name: Str, added: Image) {
 }
 
 fn print(write: fn(fn([u8]) fails io.Error) fails io.Error) {
-  io.with_stdout(write) catch e { fail file_failure(:unwritable, e) }
+  io.with_stdout(write) catch e { fail unwritable(e) }
 }
 
 // The three files were read and are good, and the edition with its base reads as the original does.
@@ -363,21 +339,18 @@ fn build(file: cli.File, out: cli.File) {
     }
   }
 
-  is_source = io.is_same_file(file.path(), out.path()) catch e { fail file_failure(:unwritable, e) }
-  if is_source {
-    fail Failure { trouble: :bad_usage, message: "--out is the source itself" }
-  }
+  is_source = io.is_same_file(file.path(), out.path()) catch e { fail unwritable(e) }
+  if is_source { fail bad_usage("--out is the source itself") }
 
   refuse_leftover(file, leftovers.is_unfinished_file)
-  save_image(out, built) catch io.Error(e) { fail file_failure(:unwritable, e) }
+  save_image(out, built) catch io.Error(e) { fail unwritable(e) }
 }
 
 // A base or an edition may have shipped. Only the header counts, so a damaged one stays too.
 fn save_image(out: cli.File, built: Image) {
   if save_if_free(out, built) { return }
   if image.shipped_kind(read_header(out)) is some(kind) {
-    message = "{out.text()}: this is {kind.description}, so it won't be replaced"
-    fail Failure { trouble: :bad_usage, message }
+    fail wrong_file(out, "this is {kind.description}, so it won't be replaced")
   }
 
   io.save(out.path(), built.bytes)
@@ -476,8 +449,8 @@ fn main() -> u8 {
   claim if run failed _ { result != 0 }
 
   command = cli.read<Command>("editions", reject_repeats: true) catch e { return cli.report(e) }
-  run(command) catch failure {
-    return io.report(failure.trouble.exit_code, "editions: {system.unquoted_line(failure.message)}")
+  run(command) catch e {
+    return io.report(e.trouble.exit_code, "editions: {system.unquoted_line(e.message)}")
   }
 
   0
