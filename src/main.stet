@@ -8,17 +8,18 @@ import system
 import unix { FileInfo, Process }
 import ./classes { TooManyObjects }
 import ./compare
+import ./disk/leftovers
 import ./factor { DifferentTypes, EqualObjects, Factored, Threshold, UnknownTypes }
 import ./failure {
   Failure, bad_input, bad_inputs, bad_usage, not_saved, unreadable, unwritable, wrong_file,
 }
 import ./image { Damage, Image }
 import ./layout
-import ./leftovers
 import ./listing
+import ./naming { base_name }
 import ./rules
 import ./source
-import ./summary { base_name }
+import ./summary
 import ./writer { TooLarge }
 
 const set_group_id = 0o2000  // A bit of a folder's mode.
@@ -80,21 +81,8 @@ fn read_image(file: cli.File) -> List<u8> {
   }
 }
 
-// A save removes an earlier one's leftovers, so an input there would be lost.
-fn refuse_leftover(file: cli.File, is_leftover: fn(Str) -> Bool) {
-  real_path = io.real_path(file.path()) catch e {
-    if e.reason is :missing { return }  // It's a pipe, or else reading it will fail.
-    fail unreadable(e)
-  }
-
-  if is_leftover(real_path) {
-    reason = "this is among the leftovers of an unfinished save, so copy it out first"
-    fail wrong_file(file, reason)
-  }
-}
-
 spec fn is_cleared(file: cli.File) -> Bool {
-  any refuse_leftover(checked, _) returned _ { identical(checked, file) }
+  any leftovers.check_for_factor(checked) returned _ { identical(checked, file) }
 }
 
 // The image is what a read of this file returned.
@@ -176,9 +164,9 @@ fn factor_files(files: Files, options: Factor) {
 
   claim if succeeds { save_all returned _ }
 
-  names = edition_names(files)
-  if options.keep is some(base_file) { refuse_leftover(base_file, leftovers.is_leftover) }
-  for file in files { refuse_leftover(file, leftovers.is_leftover) }
+  names = naming.edition_names(files)
+  if options.keep is some(base_file) { leftovers.check_for_factor(base_file) }
+  for file in files { leftovers.check_for_factor(file) }
   base: Image? = if options.keep is some(base_file) { load_base(base_file) } else { none }
   inputs = load_inputs(files, base)
   factored = match base {
@@ -206,25 +194,6 @@ fn factor_files(files: Files, options: Factor) {
   }
 
   print(add => add(summary.report(names, inputs, factored)))
-}
-
-// Each edition keeps its original's file name, so those have to be distinct, and fit to save.
-fn edition_names(files: [cli.File]) -> List<Text> {
-  claim if succeeds { result.size == files.size }
-
-  var names = Set<Text>()
-  for file in files {
-    name = file.text().split('/').last() else panic("a split has at least one part")
-    if name.has_controls() or file_trees.is_unfinished(name) {
-      fail bad_usage("an edition can't be named {name}")
-    }
-
-    if name == base_name or not names.add(name) {
-      fail bad_usage("two outputs would both be named {name}")
-    }
-  }
-
-  names.keys()
 }
 
 // The folder appears whole or not at all, so a base is never beside another run's editions.
@@ -342,7 +311,7 @@ fn build(file: cli.File, out: cli.File) {
   is_source = io.is_same_file(file.path(), out.path()) catch e { fail unwritable(e) }
   if is_source { fail bad_usage("--out is the source itself") }
 
-  refuse_leftover(file, leftovers.is_unfinished_file)
+  leftovers.check_for_build(file)
   save_image(out, built) catch io.Error(e) { fail unwritable(e) }
 }
 

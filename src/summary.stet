@@ -2,9 +2,8 @@
 import unicode
 import ./factor { Factored }
 import ./image { Image }
+import ./naming { base_name }
 import ./payoff { Payoff }
-
-pub const base_name = "base.img"
 
 // A table of sizes, and then a kept base's figures.
 pub fn report(names: [Text], inputs: [Image], factored: Factored) -> Text {

@@ -57,7 +57,7 @@ table NameStart | text: Str {
   plain         | "de"
   hidden        | "."
   dashed        | "-"
-  unfinished    | ".partial-tree-of-out"
+  leftover      | ".partial-tree-of-out"
 }
 
 test "an edition keeps its file's name, or the name is refused as a wrong command line" (
@@ -70,7 +70,7 @@ test "an edition keeps its file's name, or the name is refused as a wrong comman
     make_folder("in")
     write_file("in/{name}", bytes_of("de.img"))
     result = run_command(shlex.join(["factor", "en.img", "in/{name}", "-o", "out"]))
-    if name.has_controls() or start is :unfinished {
+    if name.has_controls() or start is :leftover {
       expect result.exit_code == 2 and result.stderr.contains("an edition can't be named")
     } else {
       expect result.exit_code == 0

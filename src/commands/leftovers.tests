@@ -11,14 +11,15 @@ import ./machine {
 fn kill_a_save() -> Text {
   set_disk_fault(:slow(1s))
   killed = start_command("factor en.img de.img -o out")
-  wait_for(10m, () => unfinished_tree() is not none)
+  wait_for(10m, () => written_folder() is not none)
   killed.signal(:kill)
   _ = killed.wait_for_exit(10m)
   set_disk_fault(:ok)
-  unfinished_tree() else panic("a killed run leaves its images")
+  written_folder() else panic("a killed run leaves its images")
 }
 
-fn unfinished_tree() -> Text? {
+// The folder among the leftovers that has the images, once they've been written.
+fn written_folder() -> Text? {
   files = all_files().keys()
   last = try files.first_where(file => file.starts_with(".partial") and file.ends_with("/de.img"))
   last.trim_suffix("/de.img")
@@ -61,7 +62,7 @@ test "the leftovers stay when a half-written image or a link in them is given" w
     make_link("{tree}/link.img", "/here/nl.img")
     expect run_command("factor {tree}/link.img -o out")
       == refusal(2, "{tree}/link.img: access is denied")
-    expect unfinished_tree() == tree
+    expect written_folder() == tree
   })
 }
 
@@ -85,14 +86,14 @@ test "another folder's leftovers stay, and an image built in them is refused" wi
 }
 
 // What a killed `build -o en.img` leaves, and the next one removes.
-const unfinished_image = ".en.img.25d4fc1ee6b37ae3.saving~"
+const leftover_file = ".en.img.25d4fc1ee6b37ae3.saving~"
 
 test "build doesn't remove a source that has the name of its own leftovers" with scenarios {
   with_shipped(() => {
-    write_file(unfinished_image, bytes_of("de.txt"))
-    result = run_command("build {unfinished_image} -o en.img")
-    expect read_file_bytes(unfinished_image) == bytes_of("de.txt")
-    expect result == in_leftovers(unfinished_image)
+    write_file(leftover_file, bytes_of("de.txt"))
+    result = run_command("build {leftover_file} -o en.img")
+    expect read_file_bytes(leftover_file) == bytes_of("de.txt")
+    expect result == in_leftovers(leftover_file)
   })
 }
 
@@ -110,15 +111,15 @@ table Given  | like: Str     | command: Str {
 }
 
 // Where a file really is.
-type Place = ordinary | lookalike | in_leftovers | in_unfinished_tree | unfinished_image
+type Place = ordinary | lookalike | in_leftover_folder | in_written_folder | leftover_file
 
 fn path_at(place: Place, tree: Str) -> Text {
   match place {
     :ordinary => "v1/given"
     :lookalike => "my.partial-tree-of-out/given"
-    :in_leftovers => ".partial-tree-of-out/given"
-    :in_unfinished_tree => "{tree}/given"
-    :unfinished_image => unfinished_image
+    :in_leftover_folder => ".partial-tree-of-out/given"
+    :in_written_folder => "{tree}/given"
+    :leftover_file => leftover_file
   }
 }
 
@@ -139,13 +140,13 @@ test "no run removes or changes a file that it's given, wherever that is and how
 
     is_refused = match given {
       :original | :shown => false
-      :source => place is :unfinished_image
+      :source => place is :leftover_file
       else => place is not :ordinary | :lookalike
     }
 
     if is_refused {
-      is_bad_name = file.ends_with(unfinished_image) and given is not :kept_base | :source
-      bad_name = refusal(2, "an edition can't be named {unfinished_image}")
+      is_bad_name = file.ends_with(leftover_file) and given is not :kept_base | :source
+      bad_name = refusal(2, "an edition can't be named {leftover_file}")
       expect result == if is_bad_name { bad_name } else { in_leftovers(file) }
       expect all_files() == before
     } else {
