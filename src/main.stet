@@ -1,6 +1,5 @@
 // The command line. This is the only module that reads or writes files.
 import cli
-import cores
 import file_details
 import file_trees
 import io
@@ -9,11 +8,10 @@ import unix { FileInfo, Process }
 import ./classes { TooManyObjects }
 import ./compare
 import ./disk/leftovers
+import ./disk/loading { came_from }
 import ./factor { DifferentTypes, EqualObjects, Factored, Threshold, UnknownTypes }
-import ./failure {
-  Failure, bad_input, bad_inputs, bad_usage, not_saved, unreadable, unwritable, wrong_file,
-}
-import ./image { Damage, Image }
+import ./failure { Failure, bad_input, bad_inputs, bad_usage, not_saved, unwritable, wrong_file }
+import ./image { Image }
 import ./layout
 import ./listing
 import ./naming { base_name }
@@ -67,78 +65,14 @@ Show is cli.Cli { base as "-b --base BASE" }
 Verify is cli.Cli { base as "-b --base BASE" }
 Build is cli.Cli { out as "-o --out IMAGE" }
 
-fn read_source(file: cli.File) -> List<u8> {
-  io.reader(file.path()).read_all() catch e { fail unreadable(e) }
-}
-
-// Reads no more than an image can hold, and none of a file that's known to be larger.
-fn read_image(file: cli.File) -> List<u8> {
-  too_large = bad_input(file, "{TooLarge {}}")
-  reader = io.reader(file.path()) catch e { fail unreadable(e) }
-  if reader.size() is some(size) and size > layout.max_image_size { fail too_large }
-  reader.read_all(layout.max_image_size) catch e {
-    fail if e.reason is :too_large { too_large } else { unreadable(e) }
-  }
-}
-
 spec fn is_cleared(file: cli.File) -> Bool {
   any leftovers.check_for_factor(checked) returned _ { identical(checked, file) }
-}
-
-// The image is what a read of this file returned.
-spec fn came_from(image: Image, file: cli.File) -> Bool {
-  any read_image(from) returned bytes { identical(from, file) and bytes == image.bytes }
-}
-
-// Reads a file, and opens it as one kind of image.
-fn load(file: cli.File, open: fn(take List<u8>) -> Image fails Damage) -> Image {
-  open(read_image(file)) catch Damage(damage) { fail bad_input(file, "{damage}") }
-}
-
-fn load_whole(file: cli.File) -> Image {
-  claim if succeeds { rules.is_whole(result) }
-  claim if succeeds { came_from(result, file) }
-
-  load(file, image.open_whole)
-}
-
-fn load_base(file: cli.File) -> Image {
-  claim if succeeds { rules.is_base(result) }
-  claim if succeeds { came_from(result, file) }
-
-  load(file, image.open_base)
-}
-
-fn load_input(file: cli.File, base: read Image?) -> Image {
-  claim if succeeds { factor.is_input_for(result, base) }
-  claim if succeeds { came_from(result, file) }
-
-  load(file, (take bytes) => {
-    if base is some(kept) and image.declared_kind(bytes) == :edition {
-      image.open_edition(bytes, kept)
-    } else {
-      image.open_whole(bytes)
-    }
-  })
-}
-
-// Each is a whole image, or an edition of the kept base, if there's one.
-fn load_inputs(files: [cli.File], base: read Image?) -> List<Image> {
-  claim if succeeds {
-    every input in result { factor.is_input_for(input, base) }
-  }
-
-  claim if succeeds {
-    result.size == files.size and every n in 0..files.size { came_from(result[n], files[n]) }
-  }
-
-  cores.map(files, file => load_input(file, base))
 }
 
 fn factor_files(files: Files, options: Factor) {
   // Nothing is saved but a result that has passed its checks, against the files that were named.
   claim before save_all(_, _, saved) {
-    any load_inputs(from, base) returned inputs {
+    any loading.load_inputs(from, base) returned inputs {
       identical(from, files) and match options.keep {
         some(base_file) => base is some(kept)
           and came_from(kept, base_file)
@@ -156,7 +90,7 @@ fn factor_files(files: Files, options: Factor) {
 
   // Nothing is saved unless every input declares every type that --share names.
   claim before save_all(_, _, _) {
-    any load_inputs(from, _) returned inputs {
+    any loading.load_inputs(from, _) returned inputs {
       identical(from, files)
         and every input in inputs { factor.declares_all(input.types, options.share) }
     }
@@ -167,8 +101,8 @@ fn factor_files(files: Files, options: Factor) {
   names = naming.edition_names(files)
   if options.keep is some(base_file) { leftovers.check_for_factor(base_file) }
   for file in files { leftovers.check_for_factor(file) }
-  base: Image? = if options.keep is some(base_file) { load_base(base_file) } else { none }
-  inputs = load_inputs(files, base)
+  base: Image? = if options.keep is some(base_file) { loading.load_base(base_file) } else { none }
+  inputs = loading.load_inputs(files, base)
   factored = match base {
     some(kept) => factor.keep(kept, inputs)
     none => factor.factor(inputs, options.threshold else 2, options.share)
@@ -281,9 +215,9 @@ spec fn are_verified(original_file: cli.File, edition_file: cli.File, base_file:
 fn verify(original_file: cli.File, edition_file: cli.File, base_file: cli.File) {
   claim if succeeds { are_verified(original_file, edition_file, base_file) }
 
-  original = load_whole(original_file)
-  base = load_base(base_file)
-  edition = load(edition_file, (take bytes) => image.open_edition(bytes, base))
+  original = loading.load_whole(original_file)
+  base = loading.load_base(base_file)
+  edition = loading.load_edition(edition_file, base)
   compare.check_same(original, edition, base) catch difference {
     fail bad_input(edition_file, "it doesn't read as {original_file.text()} does: {difference}")
   }
@@ -299,7 +233,7 @@ fn build(file: cli.File, out: cli.File) {
 
   claim if succeeds { io.save returned _ or io.save_new returned _ }
 
-  contents = read_source(file)
+  contents = loading.read_source(file)
   text = contents.utf8() else fail bad_input(file, "this isn't UTF-8 text")
   built = source.build(text) catch e {
     fail match e {
@@ -342,18 +276,11 @@ fn read_header(file: cli.File) -> List<u8> {
 
 fn show(file: cli.File, base_file: cli.File?) {
   if base_file is some(named) {
-    base = load_base(named)
-    edition = load(file, (take bytes) => image.open_edition(bytes, base))
+    base = loading.load_base(named)
+    edition = loading.load_edition(file, base)
     print(add => listing.write(edition, base, add))
   } else {
-    shown = load(file, (take bytes) => {
-      if image.declared_kind(bytes) == :base {
-        image.open_base(bytes)
-      } else {
-        image.open_whole(bytes)
-      }
-    })
-
+    shown = loading.load_alone(file)
     print(add => listing.write(shown, shown, add))
   }
 }
