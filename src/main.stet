@@ -1,26 +1,23 @@
-// The command line. This is the only module that reads or writes files.
+// The command line, and the steps of each command. Only the modules in disk/ read or write files.
 import cli
-import file_details
 import file_trees
 import io
 import system
-import unix { FileInfo, Process }
 import ./classes { TooManyObjects }
 import ./compare
 import ./disk/leftovers
 import ./disk/loading { came_from }
-import ./factor { DifferentTypes, EqualObjects, Factored, Threshold, UnknownTypes }
-import ./failure { Failure, bad_input, bad_inputs, bad_usage, not_saved, unwritable, wrong_file }
+import ./disk/output_folder { save_all }
+import ./disk/output_image { save_image }
+import ./factor { DifferentTypes, EqualObjects, Threshold, UnknownTypes }
+import ./failure { Failure, bad_input, bad_inputs, bad_usage, unwritable }
 import ./image { Image }
-import ./layout
 import ./listing
-import ./naming { base_name }
+import ./naming
 import ./rules
 import ./source
 import ./summary
 import ./writer { TooLarge }
-
-const set_group_id = 0o2000  // A bit of a folder's mode.
 
 // Factors linked data images into one shared base and a small image for each edition.
 type Command =
@@ -64,10 +61,6 @@ Factor is cli.Cli {
 Show is cli.Cli { base as "-b --base BASE" }
 Verify is cli.Cli { base as "-b --base BASE" }
 Build is cli.Cli { out as "-o --out IMAGE" }
-
-spec fn is_cleared(file: cli.File) -> Bool {
-  any leftovers.check_for_factor(checked) returned _ { identical(checked, file) }
-}
 
 fn factor_files(files: Files, options: Factor) {
   // Nothing is saved but a result that has passed its checks, against the files that were named.
@@ -130,76 +123,6 @@ fn factor_files(files: Files, options: Factor) {
   print(add => add(summary.report(names, inputs, factored)))
 }
 
-// The folder appears whole or not at all, so a base is never beside another run's editions.
-fn save_all(folder: cli.File, names: [Text], factored: Factored) {
-  // Nothing that's there already is replaced, so no input is.
-  claim before file_trees.save_tree_with(path, options, _) {
-    identical(path, folder.path()) and not options.replace_target
-  }
-
-  claim if succeeds { file_trees.save_tree_with returned _ }
-
-  // Each image is added under its own name, and none is left out.
-  claim if succeeds { add_image.calls.size == names.size + 1 }
-  claim before add_image(_, name, added) {
-    (name == base_name and added.bytes == factored.base.bytes)
-      or any n in 0..min(names.size, factored.editions.size) {
-        name == names[n] and added.bytes == factored.editions[n].bytes
-      }
-  }
-
-  changes_hands = would_change_hands(folder.path()) catch e { fail unwritable(e) }
-  if changes_hands {
-    reason = "the saved folder wouldn't have this one's owner and group, so name a new folder"
-    fail not_saved(folder, reason)
-  }
-
-  options = system.TreeOptions {
-    max_total_bytes: Size.largest(),
-    max_entries: Size.largest(),
-    mode: 0o666,
-    allow_empty_target: true,
-  }
-
-  file_trees.save_tree_with(folder.path(), options, (edit tree) => {
-    add_image(edit tree, base_name, factored.base)
-    for index, name in names { add_image(edit tree, name, factored.editions[index]) }
-  }) catch e {
-    fail not_saved(folder, "{e}")
-  }
-}
-
-// An empty folder is swapped for a new one. Anything else that's there is refused by the save.
-fn would_change_hands(folder: Path) -> Bool {
-  found = file_details.metadata(folder, follow: false) else return false
-  if found.kind is not :folder { return false }
-  if found.user == Process.user() and found.group == new_group_beside(folder) { return false }
-
-  // Another user's folder may be closed to this one.
-  names = io.list_names(folder) catch io.Error { reason: :denied, .. } { return true }
-  names.is_empty()
-}
-
-// The group that the system gives to a new folder in the same parent.
-fn new_group_beside(folder: Path) -> Int {
-  // Unlike a path to the parent, this is within the program's limits.
-  parent = match FileInfo.open_parent(folder, :read) {
-    :ok(handle) => file_details.metadata_of(handle)
-    :failed(reason) => fail io.error(folder, reason)
-  }
-
-  passes_group_on = parent.mode & set_group_id != 0 or Process.system() is :macos
-  if passes_group_on { parent.group } else { Process.group() }
-}
-
-fn add_image(edit tree: file_trees.TreeWriter, name: Str, added: Image) {
-  tree.add_file(name, fill: add => add(added.bytes))
-}
-
-fn print(write: fn(fn([u8]) fails io.Error) fails io.Error) {
-  io.with_stdout(write) catch e { fail unwritable(e) }
-}
-
 // The three files were read and are good, and the edition with its base reads as the original does.
 spec fn are_verified(original_file: cli.File, edition_file: cli.File, base_file: cli.File) -> Bool {
   any original: Image, edition: Image, base: Image {
@@ -231,8 +154,6 @@ fn build(file: cli.File, out: cli.File) {
     }
   }
 
-  claim if succeeds { io.save returned _ or io.save_new returned _ }
-
   contents = loading.read_source(file)
   text = contents.utf8() else fail bad_input(file, "this isn't UTF-8 text")
   built = source.build(text) catch e {
@@ -242,36 +163,7 @@ fn build(file: cli.File, out: cli.File) {
     }
   }
 
-  is_source = io.is_same_file(file.path(), out.path()) catch e { fail unwritable(e) }
-  if is_source { fail bad_usage("--out is the source itself") }
-
-  leftovers.check_for_build(file)
-  save_image(out, built) catch io.Error(e) { fail unwritable(e) }
-}
-
-// A base or an edition may have shipped. Only the header counts, so a damaged one stays too.
-fn save_image(out: cli.File, built: Image) {
-  if save_if_free(out, built) { return }
-  if image.shipped_kind(read_header(out)) is some(kind) {
-    fail wrong_file(out, "this is {kind.description}, so it won't be replaced")
-  }
-
-  io.save(out.path(), built.bytes)
-}
-
-// A `factor` may put a base at a free name at any moment, so this save replaces nothing.
-fn save_if_free(out: cli.File, built: Image) -> Bool {
-  if io.stat_no_follow(out.path()) is not none { return false }
-  io.save_new(out.path(), built.bytes) catch io.Error { reason: :exists, .. } { return false }
-  true
-}
-
-// As much of a header as the file has. A pipe or a device isn't read, as that could hang or lose
-// data.
-fn read_header(file: cli.File) -> List<u8> {
-  found = io.stat(file.path()) else return []
-  if found.kind is not :file or found.size == 0 { return [] }
-  io.open(file.path()).reader(max_bytes: layout.header_size).read_all()
+  save_image(out, built, file)
 }
 
 fn show(file: cli.File, base_file: cli.File?) {
@@ -283,6 +175,15 @@ fn show(file: cli.File, base_file: cli.File?) {
     shown = loading.load_alone(file)
     print(add => listing.write(shown, shown, add))
   }
+}
+
+fn print(write: fn(fn([u8]) fails io.Error) fails io.Error) {
+  io.with_stdout(write) catch e { fail unwritable(e) }
+}
+
+// The file was found not to be among any leftovers.
+spec fn is_cleared(file: cli.File) -> Bool {
+  any leftovers.check_for_factor(checked) returned _ { identical(checked, file) }
 }
 
 fn run(command: Command) fails Failure {
@@ -305,7 +206,7 @@ fn run(command: Command) fails Failure {
 
   // A file is replaced only after its own header was found not to be a base's or an edition's.
   claim before io.save(path, _, _) {
-    any read_header(file) returned header {
+    any output_image.read_header(file) returned header {
       identical(file.path(), path) and image.shipped_kind(header) is none
     }
   }
