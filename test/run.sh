@@ -1,7 +1,7 @@
 #!/bin/sh
-# Tries the built program, $PROGRAM, on a real system: round trips of the examples, and then what the
-# simulated machine lacks, which is a 4 GiB file, pipes, devices, open descriptors and lost output.
-# It starts in an empty folder.
+# Tries the built program, $PROGRAM, on a real system: round trips of the examples, and then what
+# the simulated machine lacks, which is a 4 GiB file, pipes, devices, open descriptors and lost
+# output. It starts in an empty folder.
 set -eu
 examples=$(dirname "$0")/../examples
 
