@@ -67,6 +67,8 @@ None.
   input named base.img exits with 2 even if it's a base.
 - A kept base is read and opened before the inputs are. It's searched for equal objects after them,
   whether or not any input uses those objects.
+- The inputs are read side by side. If several can't be read or opened, any one of those may be the
+  one that's reported, with its exit code.
 - The names given to `--share` are looked at once the inputs have been found good, and to have the
   same types. Any that the inputs don't declare exit with 2, and the message has them all, sorted.
 - The output is looked at last. `build` also reports a mistake in its source before it says that the
